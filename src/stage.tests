@@ -1,0 +1,42 @@
+const air_line = "air tank 1000ml compressor 100ml/s\n"
+
+fn limb_line(name: Str) -> Text {
+  "limb {name} in out out 90ms back 115ms hose 20ms air 40ml\n"
+}
+
+fn refusal(text: Str) -> Text {
+  _ = parse(text) catch e { return "{e.line else 0}: {e.message}" }
+  "accepted"
+}
+
+test "a stage has an air supply and limbs" {
+  stage = parse(air_line + limb_line("arm"))
+  expect stage.air == Air { tank: 1000, compressor: 100 }
+  expect stage.limbs
+    == [Limb { name: "arm", rest_pose: "in", out_pose: "out", out: 9, back: 12, hose: 2, air: 40 }]
+}
+
+test "a mistake in the air supply is refused" {
+  expect refusal("") == "0: there's no air line"
+  expect refusal(air_line + air_line) == "2: there's already an air line"
+  expect refusal("air tank 1000ml").starts_with("1: expected a line like: air")
+  expect refusal("air tank 0ml compressor 1ml/s")
+    == "1: expected 1ml to 1000000ml, but found \"0ml\""
+  expect refusal("air tank 3600ml compressor 1ml/s") == "accepted"
+  expect refusal("air tank 3601ml compressor 1ml/s")
+    == "1: the compressor has to fill the tank within an hour"
+  expect refusal("air tank 80ml compressor 1ml/s\n" + limb_line("arm")) == "accepted"
+  expect refusal("air tank 79ml compressor 1ml/s\n" + limb_line("arm"))
+    == "0: the tank has to hold two strokes of every limb"
+}
+
+test "a mistake in a limb is refused" {
+  arm = limb_line("arm")
+  expect refusal(air_line + "limp arm").starts_with("2: expected air")
+  expect refusal(air_line + "limb arm").starts_with("2: expected a line like: limb")
+  expect refusal(air_line + arm + arm) == "3: there's already a limb arm"
+  expect refusal(air_line + limb_line("a\u{1b}")) == "2: a name can't have a control character"
+  expect refusal(air_line + arm.replace(" in ", " out ")) == "2: the two poses need different names"
+  expect refusal(air_line + arm.replace("90ms", "0ms"))
+    == "2: expected a time from 1ms to 10s, in whole ms, s or m, but found \"0ms\""
+}
