@@ -1,4 +1,5 @@
 // The band's hardware, as a stage file describes it.
+import graph
 import ./syntax { Line, Mistake }
 
 // A limb's position in the stage's list, which is also the number of its valve.
@@ -24,7 +25,37 @@ pub data Limb {
 // The compressor adds `compressor` to the tank each second, until it's full.
 pub data Air { tank: Milliliters, compressor: Milliliters }
 
-pub type Stage { pub readonly air: Air, pub readonly limbs: List<Limb> }
+pub data Pose { limb: LimbId, is_out: Bool }
+
+// Two poses that would collide. The first is always an out pose. If the second is a rest pose, the
+// second limb *supports* the first: it has to be fully out for as long as the first isn't at rest.
+pub data Clash { first: Pose, second: Pose }
+
+pub type Stage {
+  pub readonly air: Air,
+  pub readonly limbs: List<Limb>,
+  pub readonly clashes: List<Clash>,
+
+  // For each limb, its supports and theirs in turn, with each one before those that support it.
+  pub readonly supports: List<List<LimbId>>,
+} where supports.size == limbs.size and every clash in clashes { is_sound(clash, supports) }
+
+// A limb always has more supports than any of its supports has, so they can't form a circle.
+fn is_sound(clash: Clash, supports: [List<LimbId>]) -> Bool {
+  (first, second) = (clash.first.limb, clash.second.limb)
+  if first >= supports.size or second >= supports.size or first == second { return false }
+  clash.first.is_out and (clash.second.is_out or supports[second].size < supports[first].size)
+}
+
+pub fn Clash.involves(self, limb: LimbId) -> Bool { @first.limb == limb or @second.limb == limb }
+
+// Returns the poses of other limbs that would collide with a limb's out pose.
+pub fn Stage.obstacles(self, limb: LimbId) -> List<Pose> {
+  out = Pose { limb, is_out: true }
+  @clashes.filter_map(clash => {
+    if clash.first == out { clash.second } else if clash.second == out { clash.first } else { none }
+  })
+}
 
 pub fn Limb.travel(self, is_out: Bool) -> Travel {
   if is_out { @out } else { @back }
@@ -41,13 +72,14 @@ pub fn find_limb(limbs: [Limb], line: Line, name: Str) -> LimbId {
 }
 
 pub fn parse(text: Str) -> Stage {
-  var air: Air? = none, limbs = List<Limb>()
+  var air: Air? = none, limbs = List<Limb>(), clashes = List<Clash>()
   for line in syntax.lines(text) {
     match line.words[0] {
       "air" if air is none => air = parse_air(line)
       "air" => fail line.mistake("there's already an air line")
       "limb" => limbs.push(parse_limb(line, limbs))
-      else => fail line.mistake("expected air or limb")
+      "clash" => clashes.push(parse_clash(line, limbs))
+      else => fail line.mistake("expected air, limb or clash")
     }
   }
 
@@ -58,7 +90,8 @@ pub fn parse(text: Str) -> Stage {
     fail Mistake { line: none, message: "the tank has to hold two strokes of every limb" }
   }
 
-  Stage { air: supply, limbs }
+  supports = find_supports(limbs, clashes)
+  Stage { air: supply, limbs, clashes, supports }
 }
 
 fn parse_air(line: Line) -> Air {
@@ -101,4 +134,59 @@ fn parse_limb(line: Line, earlier: [Limb]) -> Limb {
     hose: line.duration(hose, 0s, 10s),
     air: line.amount(air, "ml", 1, max_milliliters),
   }
+}
+
+fn parse_clash(line: Line, limbs: [Limb]) -> Clash {
+  [_, limb_a, pose_a, limb_b, pose_b] =
+    line.words else fail line.mistake("expected a line like: clash bear.arm down bear.head bowed")
+
+  a = parse_pose(line, limbs, limb_a, pose_a)
+  b = parse_pose(line, limbs, limb_b, pose_b)
+  if a.limb == b.limb { fail line.mistake("a limb can't clash with itself") }
+  if not a.is_out and not b.is_out { fail line.mistake("these limbs would collide at rest") }
+  if a.is_out { Clash { first: a, second: b } } else { Clash { first: b, second: a } }
+}
+
+fn parse_pose(line: Line, limbs: [Limb], name: Str, pose: Str) -> Pose {
+  limb = find_limb(limbs, line, name)
+  if pose == limbs[limb].out_pose { return Pose { limb, is_out: true } }
+  if pose == limbs[limb].rest_pose { return Pose { limb, is_out: false } }
+  fail line.mistake("{name} has no pose {pose}")
+}
+
+// Fails if the clashes leave some limb with no way to move.
+fn find_supports(limbs: [Limb], clashes: [Clash]) -> List<List<LimbId>> {
+  var direct = List.filled_by(limbs.size, _ => List<Int>())
+  for clash in clashes {
+    if not clash.second.is_out { direct[clash.first.limb].push(clash.second.limb) }
+  }
+
+  needs = graph.Graph.of_lists(direct)
+  var supports = List<List<LimbId>>()
+  for id, limb in limbs {
+    is_support = needs.reached(direct[id])
+    if is_support[id] {
+      fail stuck(limb, "it would have to be out before it could go out")
+    }
+
+    for Clash { first, second } in clashes {
+      if second.is_out and [first, second].all(pose => pose.limb == id or is_support[pose.limb]) {
+        names = "{limbs[first.limb].name} and {limbs[second.limb].name}"
+        fail stuck(limb, "{names} would both have to be out, and they clash")
+      }
+    }
+
+    var found = List<LimbId>()
+    for other in 0..limbs.size {
+      if is_support[other] { found.push(other) }
+    }
+
+    supports.push(found)
+  }
+
+  supports.map(found => found.sorted_by(other => -supports[other].size))
+}
+
+fn stuck(limb: Limb, reason: Str) -> Mistake {
+  Mistake { line: none, message: "{limb.name} can never move: {reason}" }
 }

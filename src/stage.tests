@@ -40,3 +40,39 @@ test "a mistake in a limb is refused" {
   expect refusal(air_line + arm.replace("90ms", "0ms"))
     == "2: expected a time from 1ms to 10s, in whole ms, s or m, but found \"0ms\""
 }
+
+// The clashes start at line 5.
+fn three_limbs(clashes: [Str]) -> Text {
+  air_line
+    + ["a", "b", "c"].map(name => limb_line(name)).join("")
+    + clashes.map(clash => "clash {clash}\n").join("")
+}
+
+test "a clash is an obstacle to each out pose in it" {
+  stage = parse(three_limbs(["a out b out", "c in a out"]))
+  expect stage.obstacles(0) == [Pose { limb: 1, is_out: true }, Pose { limb: 2, is_out: false }]
+  expect stage.obstacles(1) == [Pose { limb: 0, is_out: true }]
+  expect stage.obstacles(2).is_empty()
+}
+
+test "a support's own supports come after it" {
+  stage = parse(three_limbs(["a out c in", "b in c out"]))
+  expect stage.supports == [[2, 1], [], [1]]
+}
+
+test "a mistake in a clash is refused" {
+  expect refusal(three_limbs(["a out"])).starts_with("5: expected a line like: clash")
+  expect refusal(three_limbs(["a out d out"])) == "5: there's no limb d"
+  expect refusal(three_limbs(["a out b up"])) == "5: b has no pose up"
+  expect refusal(three_limbs(["a out a in"])) == "5: a limb can't clash with itself"
+  expect refusal(three_limbs(["a in b in"])) == "5: these limbs would collide at rest"
+}
+
+test "clashes that pin a limb are refused" {
+  expect refusal(three_limbs(["a out b in", "b out c in", "c out a in"]))
+    == "0: a can never move: it would have to be out before it could go out"
+  expect refusal(three_limbs(["a out b in", "a out b out"]))
+    == "0: a can never move: a and b would both have to be out, and they clash"
+  expect refusal(three_limbs(["a out b in", "a out c in", "b out c out"]))
+    == "0: a can never move: b and c would both have to be out, and they clash"
+}
