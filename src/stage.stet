@@ -161,6 +161,7 @@ fn find_supports(limbs: [Limb], clashes: [Clash]) -> List<List<LimbId>> {
     if not clash.second.is_out { direct[clash.first.limb].push(clash.second.limb) }
   }
 
+  // allow(slow-guard): The graph is only built once.
   needs = graph.Graph.of_lists(direct)
   var supports = List<List<LimbId>>()
   for id, limb in limbs {
