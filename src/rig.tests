@@ -1,22 +1,4 @@
-import ./stage as stages
-
-const arm = 0
-const head = 1
-const hat = 2
-
-// The head can't bow while the arm is down, and the hat only tips while the head is bowed.
-fn bear(air: Str) -> Rig {
-  Rig.new(stages.parse("""
-    air {air}
-    limb arm up down out 100ms back 200ms hose 30ms air 100ml
-    limb head level bowed out 300ms back 300ms hose 0ms air 100ml
-    limb hat on tipped out 100ms back 100ms hose 0ms air 100ml
-    clash arm down head bowed
-    clash hat tipped head level
-    """))
-}
-
-const plenty = "tank 10000ml compressor 100ml/s"
+import ./samples { arm, bear, hat, head }
 
 // Makes one stroke, and returns how many frames it took.
 fn Rig.stroke(edit self, limb: LimbId) -> Int {
@@ -32,19 +14,19 @@ fn Rig.stroke(edit self, limb: LimbId) -> Int {
 }
 
 test "a stroke takes the hose's delay and then the cylinder's travel time" {
-  var rig = bear(plenty)
+  var rig = Rig.new(bear())
   expect rig.stroke(arm) == 3 + 10
   expect rig.stroke(arm) == 3 + 20
 }
 
 test "a stroke draws its air, and the compressor puts some back" {
-  var rig = bear(plenty)
+  var rig = Rig.new(bear("tank 10000ml compressor 100ml/s"))
   _ = rig.stroke(arm)
   expect rig.tank == (10_000 - 100 + 10) * per_milliliter
 }
 
 test "strokes slow down once the tank is under half full" {
-  var rig = bear("tank 600ml compressor 1ml/s")
+  var rig = Rig.new(bear("tank 600ml compressor 1ml/s"))
   expect [rig.stroke(arm), rig.stroke(arm), rig.stroke(arm)] == [13, 23, 13]
 
   // The tank falls from 300 ml to 200 ml, so the 20 frames stretch to 60 ln(3/2), which is just
@@ -53,13 +35,13 @@ test "strokes slow down once the tank is under half full" {
 }
 
 test "a valve can't switch back in the middle of a stroke" {
-  var rig = bear(plenty)
+  var rig = Rig.new(bear())
   expect rig.switch(arm)
   expect not rig.switch(arm)
 }
 
 test "a limb that's on its way home is still in the way" {
-  var rig = bear(plenty), arrived = List<LimbId>()
+  var rig = Rig.new(bear()), arrived = List<LimbId>()
   _ = rig.stroke(arm)
   expect rig.switch(arm)
   for _ in 0..23 {
@@ -71,7 +53,7 @@ test "a limb that's on its way home is still in the way" {
 }
 
 test "a support goes out first, and comes home last" {
-  var rig = bear(plenty)
+  var rig = Rig.new(bear())
   expect not rig.switch(hat)
   _ = rig.stroke(head)
   _ = rig.stroke(hat)

@@ -1,0 +1,51 @@
+import random
+import ./model
+import ./samples { arm, bear, hat, head }
+
+fn played(stage: Stage, tape: Tape) -> Player {
+  var player = Player.new(stage, tape)
+  while not player.is_finished() { _ = player.step() }
+  player
+}
+
+// Returns a tape for the bear, from each pulse's limb and its frames.
+fn bear_tape(pulses: [(LimbId, Size, Size)]) -> Tape {
+  var tracks = List.filled_by(3, _ => List<Pulse>())
+  for (limb, open, close) in pulses { tracks[limb].push(Pulse { open, close }) }
+  Tape { length: 300, tracks }
+}
+
+test "a limb follows its bit" {
+  player = played(bear(), bear_tape([(arm, 10, 50)]))
+  expect player.trips == [[Trip { open: 10, land: 23, close: 50, home: 73 }], [], []]
+  expect player.held_moves == 0 and player.frame == 300
+}
+
+test "a move that would collide waits until the way is clear" {
+  player = played(bear(), bear_tape([(arm, 10, 50), (head, 60, 200)]))
+  expect player.trips[head] == [Trip { open: 73, land: 103, close: 200, home: 230 }]
+  expect player.held_moves == 1
+}
+
+test "a pulse that ends before the way is clear is missed" {
+  player = played(bear(), bear_tape([(hat, 10, 50)]))
+  expect player.trips == [[], [], []] and player.held_moves == 1
+}
+
+test "the player goes on past the end of the tape until every limb is home" {
+  player = played(bear(), bear_tape([(head, 0, 299), (hat, 100, 299)]))
+  expect player.trips[hat][0].home == 309 and player.trips[head][0].home == 339
+  expect player.frame == 339
+}
+
+test "whatever is on a tape, what the valves do is safe without the interlock" (seed: u32) {
+  var rng = random.new(seed)
+  stage = samples.random_stage(edit rng)
+  tape = samples.random_tape(edit rng, stage.limbs.size)
+  trips = played(stage, tape).trips
+  as_played = tape_of(trips, tape.length)
+  expect model.play_unguarded(stage, as_played) == trips
+
+  again = played(stage, as_played)
+  expect again.trips == trips and again.held_moves == 0
+}

@@ -1,0 +1,64 @@
+// Stages and tapes that several modules' tests share.
+import random
+import ./stage { Stage }
+import ./tape { Pulse, Tape }
+
+pub const arm = 0
+pub const head = 1
+pub const hat = 2
+
+pub const plenty = "tank 10000ml compressor 2000ml/s"
+
+// The head can't bow while the arm is down, and the hat only tips while the head is bowed.
+pub fn bear(air: Str = plenty, more: Str = "") -> Stage {
+  stage.parse("""
+    air {air}
+    limb arm up down out 100ms back 200ms hose 30ms air 100ml
+    limb head level bowed out 300ms back 300ms hose 0ms air 100ml
+    limb hat on tipped out 100ms back 100ms hose 0ms air 100ml
+    clash arm down head bowed
+    clash hat tipped head level
+    {more}
+    """)
+}
+
+// Returns a stage of up to six limbs, named by number, with both kinds of clash. About half of
+// these stages run short of air when they're busy.
+pub fn random_stage(edit rng: random.Rng) -> Stage {
+  count = rng.between(1, 6)
+  compressor = if rng.chance(0.5) { rng.between(20, 400) } else { rng.between(400, 6000) }
+  var text = "air tank {count * rng.between(200, 600)}ml compressor {compressor}ml/s\n"
+  for limb in 0..count {
+    times = "out {rng.between(1, 200)}ms back {rng.between(1, 200)}ms hose {rng.below(40)}ms"
+    text += "limb {limb} in out {times} air {rng.between(1, 100)}ml\n"
+  }
+
+  for _ in 0..rng.below(2 * count) {
+    pose = if rng.chance(0.5) { "in" } else { "out" }
+    longer = text + "clash {rng.below(count)} out {rng.below(count)} {pose}\n"
+    _ = stage.parse(longer) catch _ { continue }  // This clash would pin a limb.
+    text = longer
+  }
+
+  stage.parse(text)
+}
+
+// Returns a tape that pays no heed to any stage.
+pub fn random_tape(edit rng: random.Rng, valves: Size) -> Tape {
+  length = rng.below(1500)
+  var tracks = List<List<Pulse>>()
+  for _ in 0..valves {
+    longest = rng.between(1, 400)
+    var track = List<Pulse>(), open = rng.below(longest)
+    loop {
+      close = open + rng.between(1, longest)
+      if close >= length { break }
+      track.push(Pulse { open, close })
+      open = close + rng.between(1, longest)
+    }
+
+    tracks.push(track)
+  }
+
+  Tape { length, tracks }
+}

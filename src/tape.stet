@@ -1,0 +1,36 @@
+// A show tape has one bit for each valve in each frame. Bits seldom change, so each valve's track
+// is kept as its runs of ones.
+import ./stage { LimbId }
+
+// The bit is 1 from the frame `open`, and 0 again from the frame `close`.
+pub data Pulse { open: Size, close: Size }
+
+pub data Tape { length: Size, tracks: List<List<Pulse>> }
+  where every track in tracks { is_in_order(track, length) }
+
+fn is_in_order(track: [Pulse], length: Size) -> Bool {
+  var earliest = 0
+  for pulse in track {
+    if not earliest <= pulse.open < pulse.close < length { return false }
+    earliest = pulse.close + 1
+  }
+
+  true
+}
+
+// A change of one valve's bit.
+pub data Cue { frame: Size, limb: LimbId, bit: Bool }
+
+// Returns every change on the tape, in order of time.
+pub fn Tape.cues(self) -> List<Cue> {
+  var cues = List<Cue>()
+  for limb, track in @tracks {
+    for pulse in track {
+      cues.push(Cue { frame: pulse.open, limb, bit: true })
+      cues.push(Cue { frame: pulse.close, limb, bit: false })
+    }
+  }
+
+  cues.sort_by_int(cue => cue.frame)
+  cues
+}
