@@ -1,5 +1,6 @@
-// Stages and tapes that several modules' tests share.
+// Stages, scripts and tapes that several modules' tests share.
 import random
+import ./script { Gesture, Script }
 import ./stage { Stage }
 import ./tape { Pulse, Tape }
 
@@ -8,6 +9,7 @@ pub const head = 1
 pub const hat = 2
 
 pub const plenty = "tank 10000ml compressor 2000ml/s"
+pub const endless = "tank 1000000ml compressor 1000000ml/s"
 
 // The head can't bow while the arm is down, and the hat only tips while the head is bowed.
 pub fn bear(air: Str = plenty, more: Str = "") -> Stage {
@@ -22,12 +24,13 @@ pub fn bear(air: Str = plenty, more: Str = "") -> Stage {
     """)
 }
 
-// Returns a stage of up to six limbs, named by number, with both kinds of clash. About half of
-// these stages run short of air when they're busy.
-pub fn random_stage(edit rng: random.Rng) -> Stage {
+// Returns a stage of up to six limbs, named by number, with both kinds of clash. Unless it's given
+// `air`, it may well run short when it's busy.
+pub fn random_stage(edit rng: random.Rng, air: Text? = none) -> Stage {
   count = rng.between(1, 6)
   compressor = if rng.chance(0.5) { rng.between(20, 400) } else { rng.between(400, 6000) }
-  var text = "air tank {count * rng.between(200, 600)}ml compressor {compressor}ml/s\n"
+  supply = air else "tank {count * rng.between(200, 600)}ml compressor {compressor}ml/s"
+  var text = "air {supply}\n"
   for limb in 0..count {
     times = "out {rng.between(1, 200)}ms back {rng.between(1, 200)}ms hose {rng.below(40)}ms"
     text += "limb {limb} in out {times} air {rng.between(1, 100)}ml\n"
@@ -61,4 +64,17 @@ pub fn random_tape(edit rng: random.Rng, valves: Size) -> Tape {
   }
 
   Tape { length, tracks }
+}
+
+// Returns a script with crowded passages, ties and quiet spells.
+pub fn random_script(edit rng: random.Rng, limbs: Size) -> Script {
+  var gestures = List<Gesture>(), beat = 200
+  longest_gap = rng.between(1, 60)
+  for line in 0..rng.below(60) {
+    beat += if rng.chance(0.05) { 300 } else { rng.below(longest_gap) }
+    hold = if rng.chance(0.7) { 0 } else { rng.below(100) }
+    gestures.push(Gesture { limb: rng.below(limbs), beat, release: beat + hold, line })
+  }
+
+  Script { length: beat + 300, gestures }
 }
