@@ -3,6 +3,7 @@
 //
 // Gestures are booked in order of their beats, and a later one never moves an earlier one's
 // landing. One that doesn't fit is refused, since playing it late would make the next late too.
+import ./forecast { Forecast }
 import ./player { Trip }
 import ./script { Gesture }
 import ./stage { LimbId, Stage }
@@ -10,6 +11,7 @@ import ./stage { LimbId, Stage }
 pub type Refusal =
   | too_quick(short_by: Int)  // Its cylinder needs this many more frames after its last gesture.
   | blocked(by: LimbId)       // A gesture of this limb is in the way.
+  | short_of_air              // It would fit, if the pressure held up.
 
 // What became of a gesture. If it's booked, this is the frame in which its valve opens.
 pub type Slot = booked(open: Size) | refused(Refusal)
@@ -23,16 +25,18 @@ data Change { limb: LimbId, kept: Size, booking: Booking }
 
 pub type Schedule {
   stage: read Stage,
+  forecast: read Forecast,
   rivals: List<List<LimbId>>,  // The limbs that can't be out while each limb is.
   bookings: List<List<Booking>>,
   ready_at: List<Size>,        // When each limb would be home from its own latest gesture.
   changes: List<Change> = [],  // Scratch space.
 }
 
-pub fn Schedule.new(stage: Stage) -> Schedule {
+pub fn Schedule.new(stage: Stage, forecast: Forecast) -> Schedule {
   count = stage.limbs.size
   Schedule {
     stage,
+    forecast,
     rivals: List.filled_by(count, limb => {
       stage.obstacles(limb).filter(pose => pose.is_out).map(pose => pose.limb)
     }),
@@ -48,8 +52,7 @@ pub fn Schedule.trips(self) -> List<List<Trip>> {
 
 // Books a gesture whose beat is no earlier than any before it. A refusal changes no booking.
 pub fn Schedule.book(edit self, gesture: Gesture) -> Slot {
-  trip = @trip_for(gesture.limb, gesture.beat, gesture.release)
-  @propose(gesture.limb, trip) catch refusal { return :refused(refusal) }
+  trip = @propose(gesture) catch refusal { return :refused(refusal) }
   for change in @changes {
     @bookings[change.limb].truncate(change.kept)
     @bookings[change.limb].push(change.booking)
@@ -59,14 +62,19 @@ pub fn Schedule.book(edit self, gesture: Gesture) -> Slot {
   :booked(trip.open)
 }
 
-fn Schedule.trip_for(self, limb: LimbId, land: Size, close: Size) -> Trip {
+fn Schedule.trip_for(self, limb: LimbId, land: Size, close: Size) -> Trip fails Refusal {
   hardware = @stage.limbs[limb]
-  open = land - hardware.out - hardware.hose
-  Trip { open, land, close, home: close + hardware.hose + hardware.back }
+  open = @forecast.latest_start(land, hardware.out) - hardware.hose
+
+  // The count-in leaves enough time at working pressure.
+  if open < 0 { fail :short_of_air }
+  Trip { open, land, close, home: @forecast.arrival(close + hardware.hose, hardware.back) }
 }
 
-// Fills `changes` with all that a limb's trip calls for.
-fn Schedule.propose(edit self, limb: LimbId, trip: Trip) fails Refusal {
+// Returns a gesture's own trip, and fills `changes` with all that it calls for.
+fn Schedule.propose(edit self, gesture: Gesture) -> Trip fails Refusal {
+  limb = gesture.limb
+  trip = @trip_for(limb, gesture.beat, gesture.release)
   if trip.open < @ready_at[limb] { fail :too_quick(@ready_at[limb] - trip.open) }
   @check_home(limb, trip.open)
 
@@ -81,6 +89,8 @@ fn Schedule.propose(edit self, limb: LimbId, trip: Trip) fails Refusal {
   for change in @changes {
     for rival in @rivals[change.limb] { @check_home(rival, change.booking.trip.open) }
   }
+
+  trip
 }
 
 // Only a limb's last booking can be in the way, because every booking lands by the latest beat.

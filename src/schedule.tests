@@ -5,7 +5,8 @@ import ./samples { arm, bear, hat, head }
 // Books each limb's gesture at its beat and release on the bear.
 fn booked(gestures: [(LimbId, Size, Size)]) -> (List<Slot>, List<List<Trip>>) {
   stage = bear()
-  var schedule = Schedule.new(stage), slots = List<Slot>()
+  forecast = Forecast.new()
+  var schedule = Schedule.new(stage, forecast), slots = List<Slot>()
   for (limb, beat, release) in gestures {
     slots.push(schedule.book(Gesture { limb, beat, release, line: 1 }))
   }
@@ -15,6 +16,17 @@ fn booked(gestures: [(LimbId, Size, Size)]) -> (List<Slot>, List<List<Trip>>) {
 
 test "a valve opens early by its hose's delay and its cylinder's travel time" {
   expect booked([(arm, 100, 120)]).1[arm] == [Trip { open: 87, land: 100, close: 120, home: 143 }]
+}
+
+test "a valve opens earlier still if the pressure will be low" {
+  stage = bear()
+  var forecast = Forecast.new()
+  for _ in 0..200 { forecast.add(500) }
+  var schedule = Schedule.new(stage, forecast)
+  expect schedule.book(Gesture { limb: arm, beat: 22, release: 22, line: 1 })
+    == :refused(:short_of_air)
+  expect schedule.book(Gesture { limb: arm, beat: 100, release: 100, line: 1 }) == :booked(77)
+  expect schedule.trips()[arm][0].home == 143
 }
 
 test "a gesture that's one frame too quick is refused, and doesn't hold up the next" {
@@ -56,7 +68,8 @@ test "with air to spare, every booked gesture lands on its beat with no interloc
   var rng = random.new(seed)
   stage = samples.random_stage(edit rng, samples.endless)
   script = samples.random_script(edit rng, stage.limbs.size)
-  var schedule = Schedule.new(stage), slots = List<Slot>()
+  forecast = Forecast.new()
+  var schedule = Schedule.new(stage, forecast), slots = List<Slot>()
   for gesture in script.gestures { slots.push(schedule.book(gesture)) }
 
   trips = model.play_unguarded(stage, player.tape_of(schedule.trips(), script.length))
@@ -76,6 +89,7 @@ test "with air to spare, every booked gesture lands on its beat with no interloc
         last_release[gesture.limb] = gesture.release
       }
       :refused(:too_quick(_)) => expect short_by > 0
+      :refused(:short_of_air) => expect false
       :refused(:blocked(by)) => {
         expect by != gesture.limb and stage.clashes.any(clash => clash.involves(gesture.limb))
         expect trips[by].any(trip => trip.land <= gesture.beat < trip.home + 300)
