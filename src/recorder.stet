@@ -1,0 +1,92 @@
+// Makes a script's tape by rehearsing it.
+//
+// How early a valve has to open depends on the pressure, which depends on when the valves open. So
+// the first schedule assumes working pressure, and each later one allows for the pressure that the
+// last rehearsal really had, until every gesture that's booked lands on its beat.
+import ./forecast { Forecast }
+import ./frames
+import ./player { Player, Trip }
+import ./schedule { Schedule, Slot }
+import ./script { Gesture, Script }
+import ./stage { Stage }
+import ./tape { Tape }
+
+// Deep in a shortage, the rehearsals can swing back and forth. The gestures that are still off the
+// beat after this many are given up, so the rehearsals always end.
+const patience = 8
+
+// `slots` has an item for each of the script's gestures.
+pub data Recording { tape: Tape, slots: List<Slot> }
+
+// The limbs wouldn't be home within a day.
+pub data TooLong {}
+
+pub fn record(stage: Stage, script: Script) -> Recording {
+  var forecast = Forecast.new(), slots = List<Slot>(), rehearsals = 0
+  loop {
+    var run = Player.new(stage, plan(stage, script, forecast, edit slots))
+    forecast = Forecast.new()
+    while not run.is_finished() {
+      if run.frame == frames.max_show { fail TooLong {} }
+      forecast.add(run.rig.speed())
+      _ = run.step()
+    }
+
+    missed = off_beat(script, slots, run.trips)
+    if missed.is_empty() {
+      // The tape has what the interlock let through, so it's safe even if the plan wasn't.
+      return Recording { tape: player.tape_of(run.trips, script.length), slots }
+    }
+
+    rehearsals += 1
+    if rehearsals % patience == 0 {
+      for at in missed { slots[at] = :refused(:short_of_air) }
+    }
+  }
+}
+
+// A gesture that was refused stays refused, or the air that it saved would let it back in, and the
+// rehearsals would go round in circles.
+fn plan(stage: Stage, script: Script, forecast: Forecast, edit slots: List<Slot>) -> Tape {
+  var schedule = Schedule.new(stage, forecast)
+  if slots.is_empty() {
+    for gesture in script.gestures { slots.push(schedule.book(gesture)) }
+  } else {
+    for at, gesture in script.gestures {
+      if slots[at] is :refused(_) { continue }
+      slots[at] = match schedule.book(gesture) {
+        :booked(open) => :booked(open)
+        :refused(_) => :refused(:short_of_air)
+      }
+    }
+  }
+
+  player.tape_of(schedule.trips(), script.length)
+}
+
+// Returns the positions of the gestures that were booked, and didn't land on their beats.
+fn off_beat(script: Script, slots: [Slot], trips: [List<Trip>]) -> List<Size> {
+  var missed = List<Size>()
+  for at, gesture in script.gestures {
+    :booked(open) = slots[at] else continue
+    if find_trip(trips[gesture.limb], gesture, open) is some(trip) and is_on_beat(gesture, trip) {
+      continue
+    }
+
+    missed.push(at)
+  }
+
+  missed
+}
+
+// Returns the trip that was made for a gesture whose bit went to 1 in the frame `open`.
+pub fn find_trip(trips: [Trip], gesture: Gesture, open: Size) -> Trip? {
+  trip = try trips.get(trips.partition_point(trip => trip.open < open))
+  if trip.open < gesture.release { trip } else { none }
+}
+
+// While the pressure falls, starting a frame later can mean landing two frames later. So a limb may
+// have to land one frame early.
+pub fn is_on_beat(gesture: Gesture, trip: Trip) -> Bool {
+  gesture.beat - 1 <= trip.land <= gesture.beat
+}

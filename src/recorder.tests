@@ -1,0 +1,58 @@
+import random
+import ./model
+import ./samples { arm, bear }
+
+// The arm uses 200 ml for each hit, and has a hit every 600 ms, at beats 100, 160 and so on.
+fn drum(air: Str, hits: Int) -> (Recording, List<Trip>) {
+  stage = bear(air)
+  recording = record(stage, script.parse(stage, "part a 1/beat\narm x\nplay 100bpm a*{hits}"))
+  (recording, model.play_unguarded(stage, recording.tape)[arm])
+}
+
+test "with air to spare, every valve opens equally early" {
+  (recording, trips) = drum(samples.plenty, 3)
+  expect recording.slots == [:booked(87), :booked(147), :booked(207)]
+  expect trips.map(trip => trip.land) == [100, 160, 220]
+}
+
+test "as the pressure sags, valves open earlier and the hits still land on the beat" {
+  (recording, trips) = drum("tank 1000ml compressor 200ml/s", 8)
+  expect recording.slots.all(slot => slot is :booked(_))
+  for hit, trip in trips { expect 100 + 60 * hit - trip.land is 0 | 1 }
+  expect trips[0].land - trips[0].open == 3 + 10
+
+  // Each hit leaves the tank 80 ml lower, so the last has about four fifths of working pressure.
+  expect trips[7].land - trips[7].open == 3 + 13
+}
+
+test "hits that the compressor can't keep up with are refused, and the rest are played" {
+  (recording, trips) = drum("tank 1000ml compressor 200ml/s", 100)
+  expect recording.slots.all(slot => slot is :booked(_) | :refused(:short_of_air))
+
+  // In a minute there's air for 60 hits, and a few more from the tank.
+  expect 45 <= trips.size <= 65
+}
+
+test "a show whose limbs wouldn't be home within a day is refused" {
+  set_time_limit(120s)
+  last = Gesture { limb: arm, beat: frames.max_show, release: frames.max_show, line: 1 }
+  expect record(bear(), Script { length: frames.max_show, gestures: [last] }) fails TooLong {}
+}
+
+test "on any stage, a tape is safe with no interlock, and what's booked lands on time" (seed: u32) {
+  var rng = random.new(seed)
+  stage = samples.random_stage(edit rng)
+  script = samples.random_script(edit rng, stage.limbs.size)
+  recording = record(stage, script)
+  trips = model.play_unguarded(stage, recording.tape)
+
+  // No two gestures are credited with the same trip.
+  var credited = Set<(Int, Int)>()
+  for at, gesture in script.gestures {
+    if recording.slots[at] is :refused(_) { continue }
+    trip = trips[gesture.limb].find_where(trip => gesture.beat - trip.land is 0 | 1)
+      else panic("a booked gesture didn't land")
+    expect trips[gesture.limb][trip].close >= gesture.release
+    expect credited.add((gesture.limb, trip))
+  }
+}
