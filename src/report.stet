@@ -1,0 +1,86 @@
+// Says how each gesture really came out when its tape was played.
+import ./frames
+import ./player { Trip }
+import ./recorder
+import ./schedule { Refusal, Slot }
+import ./script { Gesture }
+import ./stage { Stage }
+
+pub type Outcome =
+  | on_beat(Trip)
+  | off_beat(Trip)
+  | missed  // It was on the tape, but the limb couldn't set off in time.
+  | left_out(Refusal)
+
+// `trips` is the log of the gesture's limb.
+pub fn outcome(gesture: Gesture, slot: Slot, trips: [Trip]) -> Outcome {
+  // Nothing is called on the beat unless the limb really landed then, or a frame sooner.
+  claim if result is :on_beat(trip) { trips.has(trip) and 0 <= gesture.beat - trip.land <= 1 }
+
+  // A refusal is always passed on, with its reason.
+  claim if slot is :refused(refusal) { result == :left_out(refusal) }
+
+  match slot {
+    :refused(refusal) => :left_out(refusal)
+    :booked(open) => {
+      trip = recorder.find_trip(trips, gesture, open) else return :missed
+      if recorder.is_on_beat(gesture, trip) { :on_beat(trip) } else { :off_beat(trip) }
+    }
+  }
+}
+
+// Writes a line for each gesture, and counts them as it goes.
+pub type Report {
+  stage: read Stage,
+  labels: List<Text>,  // Each limb's name and out pose, padded to one width.
+  counts: Map<Text, Int> = Map(),
+  pub readonly problems: Int = 0,
+}
+
+pub fn Report.new(stage: Stage) -> Report {
+  labels = stage.limbs.map(limb => "{limb.name} {limb.out_pose}")
+  width = labels.map(label => label.char_count()).max() else 0
+  Report { stage, labels: labels.map(label => label.pad_end(width)) }
+}
+
+pub fn Report.count(edit self, outcome: Outcome) {
+  @counts.increment(kind(outcome))
+  if outcome is not :on_beat(_) { @problems += 1 }
+}
+
+table kind(outcome: Outcome) -> Str {
+  :on_beat(_)              => "on the beat"
+  :off_beat(_)             => "off the beat"
+  :missed                  => "missed"
+  :left_out(:too_quick(_)) => "too quick"
+  :left_out(:blocked(_))   => "blocked"
+  :left_out(:short_of_air) => "short of air"
+}
+
+pub fn Report.line(self, gesture: Gesture, outcome: Outcome) -> Text {
+  detail = match outcome {
+    :on_beat(trip) | :off_beat(trip) => timing(gesture, trip)
+    :missed => "it couldn't set off in time"
+    :left_out(:too_quick(short_by)) => "its cylinder needs {ms(short_by)} more"
+    :left_out(:blocked(by)) => "{@stage.limbs[by].name} is in the way"
+    :left_out(:short_of_air) => "the compressor can't keep up"
+  }
+
+  place = "{frames.clock(gesture.beat)}  line {gesture.line.text().pad_end(4)}"
+  "{place}  {@labels[gesture.limb]}  {kind(outcome)}: {detail}\n"
+}
+
+fn timing(gesture: Gesture, trip: Trip) -> Text {
+  lead = gesture.beat - trip.open
+  opened = if lead >= 0 { "opened {ms(lead)} ahead" } else { "opened {ms(-lead)} behind" }
+  if trip.land == gesture.beat { return opened }
+  side = if trip.land < gesture.beat { "early" } else { "late" }
+  "{opened}, landed {ms((trip.land - gesture.beat).abs())} {side}"
+}
+
+fn ms(frame_count: Int) -> Text { "{frame_count * frames.ms_each} ms" }
+
+pub fn Report.totals(self) -> Text {
+  if @counts.is_empty() { return "Gestures: none\n" }
+  "Gestures: {@counts.map((kind, count) => "{count} {kind}").join(", ")}\n"
+}
