@@ -31,6 +31,10 @@ expect_text out 'Gestures: 2 on the beat'
 expect_exit 1 "$PROGRAM" record stage rushed
 expect_text out 'too quick: its cylinder needs 110 ms more'
 
+examples=$(dirname "$0")/../examples
+expect_exit 0 "$PROGRAM" record "$examples/critters.stage" "$examples/birthday.show"
+expect_text out 'Gestures: 288 on the beat'
+
 expect_exit 2 "$PROGRAM" record stage missing
 expect_text err 'no such file or folder'
 
