@@ -2,30 +2,43 @@
 import cli
 import io
 import system
+import ./frames
 import ./player { Player }
 import ./recorder
 import ./report { Report }
 import ./script
 import ./stage { Stage }
 import ./syntax
+import ./tape { Tape }
+import ./tape_file
 
 // Makes show tapes for a band of air-powered animals, and plays them on a simulated stage.
 type Command =
   // make a script's tape, play it, and report each gesture's timing
   | record(stage: cli.File, script: cli.File, Record)
+  // play a tape that was saved
+  | play(stage: cli.File, tape: cli.File)
 
 data Record {
+  out: cli.File?,  // save the tape in this file
   problems: Bool,  // list only the gestures that didn't land on the beat
 }
 
 Command is cli.Cli
-Record is cli.Cli
+Record is cli.Cli { out as "-o --out TAPE" }
 
 // A problem with the input, in words for the user.
 data BadInput { message: Text }
 
 fn read_stage(file: cli.File) -> Stage {
   stage.parse(read_text(file)) catch syntax.Mistake(mistake) { fail located(file, mistake) }
+}
+
+fn read_tape(band: Stage, file: cli.File) -> Tape {
+  bytes = io.read(file.path()) catch e { fail BadInput { message: e.unquoted() } }
+  tape_file.decode(band, bytes) catch reason {
+    fail BadInput { message: "{file.text()}: {reason.message}" }
+  }
 }
 
 fn read_text(file: cli.File) -> Text {
@@ -48,7 +61,12 @@ fn record(stage_file: cli.File, script_file: cli.File, options: Record) -> u8 {
     fail BadInput { message: "{script_file.text()}: the show would last more than a day" }
   }
 
-  var run = Player.new(band, recording.tape)
+  bytes = tape_file.encode(band, recording.tape)
+  if options.out is some(out) { save_tape(out, bytes, [stage_file, script_file]) }
+
+  // What's played is what the bytes hold, so the report is true of the saved tape.
+  saved = tape_file.decode(band, bytes) catch _ { panic("a new tape can be read back") }
+  var run = Player.new(band, saved)
   while not run.is_finished() { _ = run.step() }
 
   var timings = Report.new(band)
@@ -60,14 +78,36 @@ fn record(stage_file: cli.File, script_file: cli.File, options: Record) -> u8 {
     }
 
     add(timings.totals())
+    add("Tape: {frames.clock(saved.length)} long, in {bytes.size.with_commas()} bytes\n")
+    add(report.run_summary(run))
   })
 
   if timings.problems > 0 { 1 } else { 0 }
 }
 
+fn save_tape(out: cli.File, bytes: [u8], inputs: [cli.File]) {
+  for input in inputs {
+    if io.is_same_file(out.path(), input.path()) {
+      fail BadInput { message: "{out.text()}: the tape would overwrite an input" }
+    }
+  }
+
+  io.save(out.path(), bytes)
+}
+
+// Returns the exit code.
+fn play(stage_file: cli.File, tape_path: cli.File) -> u8 {
+  band = read_stage(stage_file)
+  var run = Player.new(band, read_tape(band, tape_path))
+  while not run.is_finished() { _ = run.step() }
+  io.with_stdout(add => add(report.run_summary(run)))
+  if run.held_moves > 0 { 1 } else { 0 }
+}
+
 fn dispatch(command: Command) -> u8 {
   match command {
     :record(stage_file, script_file, options) => record(stage_file, script_file, options)
+    :play(stage_file, tape_path) => play(stage_file, tape_path)
   }
 }
 
@@ -76,7 +116,7 @@ fn main() -> u8 {
   dispatch(command) catch e {
     match e {
       BadInput { message } => io.report(2, "band: {system.unquoted_line(message)}")
-      io.Error(lost) => io.report(3, "band: the output is incomplete: {lost}")
+      io.Error(lost) => io.report(3, "band: {lost}")
     }
   }
 }

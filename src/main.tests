@@ -1,5 +1,7 @@
 // These tests run the real main on a simulated machine.
-import server/scenarios { CommandResult, run_command, start_command, write_file }
+import server/scenarios {
+  CommandResult, check_all_or_nothing, read_file, run_command, start_command, write_file,
+}
 
 const bear = """
   air tank 2000ml compressor 500ml/s
@@ -45,6 +47,10 @@ test "record reports each gesture's timing" with scenarios {
         0:00:02.00  line 2     arm down    on the beat: opened 130 ms ahead
         0:00:04.00  line 3     hat tipped  on the beat: opened 100 ms ahead
         Gestures: 3 on the beat
+        Tape: 0:00:08.00 long, in 32 bytes
+        Played: 4 trips, and all limbs are at rest by 0:00:08.00
+        Air: the tank was 97% full at its lowest
+        Interlock: 0 moves held back
 
         """,
     }
@@ -59,6 +65,10 @@ test "gestures that were left out are reported, and the exit code is 1" with sce
         0:00:01.25  line 2     arm down    too quick: its cylinder needs 110 ms more
         0:00:01.50  line 3     head bowed  blocked: arm is in the way
         Gestures: 1 on the beat, 1 too quick, 1 blocked
+        Tape: 0:00:02.00 long, in 22 bytes
+        Played: 1 trip, and all limbs are at rest by 0:00:02.00
+        Air: the tank was 97% full at its lowest
+        Interlock: 0 moves held back
 
         """,
     }
@@ -73,6 +83,50 @@ test "a mistake in a file is refused, with its place" with scenarios {
     expect run_command("record bear bear") == refused("bear:1: expected part, play or pause")
     expect run_command("record bear empty").exit_code == 0
     expect run_command("record bear").exit_code == 2
+  })
+}
+
+test "a saved tape plays as it did when it was recorded" with scenarios {
+  with_band(() => {
+    recorded = run_command("record bear bow -o tape")
+    played = run_command("play bear tape")
+    expect played.exit_code == 0 and played.stdout.starts_with("Played: 4 trips")
+    expect recorded.stdout.ends_with(played.stdout)
+  })
+}
+
+test "the interlock protects a stage that has changed since its tape was made" with scenarios {
+  with_band(() => {
+    _ = run_command("record bear bow -o tape")
+    write_file("slow", bear.replace("out 300ms", "out 400ms"))
+    played = run_command("play slow tape")
+    expect played.exit_code == 1 and played.stdout.contains("Interlock: 1 move held back")
+  })
+}
+
+test "a file that isn't this stage's tape is refused" with scenarios {
+  with_band(() => {
+    _ = run_command("record bear bow -o tape")
+    write_file("wolf", bear.replace("hat", "ear"))
+    expect run_command("play wolf tape")
+      == refused("tape: the tape was made for a stage with other limbs")
+    expect run_command("play bear bow") == refused("bow: this isn't a show tape")
+  })
+}
+
+test "a tape is never saved over an input" with scenarios {
+  with_band(() => {
+    expect run_command("record bear bow -o ./bow")
+      == refused("./bow: the tape would overwrite an input")
+    expect read_file("bow") == bow
+    expect run_command("record bear bow -o no/tape").exit_code == 3
+  })
+}
+
+test "whatever fails, the saved tape is the old one or the new one" with scenarios {
+  with_band(() => {
+    _ = run_command("record bear rush -o tape")
+    check_all_or_nothing("record bear bow -o tape", reads: ["play bear tape"])
   })
 }
 

@@ -15,6 +15,7 @@ pub type Player {
   pub readonly frame: Size = 0,
   pub readonly trips: List<List<Trip>>,  // Each limb's log.
   pub readonly held_moves: Int = 0,      // How many of the tape's cues had to wait.
+  pub readonly lowest_tank: Int,
   length: Size,
   cues: List<Cue>,
   next_cue: Size = 0,
@@ -29,6 +30,7 @@ pub fn Player.new(stage: Stage, tape: Tape) -> Player {
   Player {
     rig: Rig.new(stage),
     trips: List.filled_by(stage.limbs.size, _ => List<Trip>()),
+    lowest_tank: rig.capacity(stage),
     length: tape.length,
     cues: tape.cues(),
     bits: List.filled(stage.limbs.size, false),
@@ -53,6 +55,7 @@ pub fn Player.step(edit self) -> Int {
   }
 
   drawn = @rig.advance(edit @arrived)
+  @lowest_tank = min(@lowest_tank, @rig.tank)
   @frame += 1
   while @arrived.pop() is some(limb) {
     edit trip = last_trip(edit @trips[limb])

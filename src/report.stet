@@ -1,7 +1,8 @@
 // Says how each gesture really came out when its tape was played.
 import ./frames
-import ./player { Trip }
+import ./player { Player, Trip }
 import ./recorder
+import ./rig
 import ./schedule { Refusal, Slot }
 import ./script { Gesture }
 import ./stage { Stage }
@@ -83,4 +84,15 @@ fn ms(frame_count: Int) -> Text { "{frame_count * frames.ms_each} ms" }
 pub fn Report.totals(self) -> Text {
   if @counts.is_empty() { return "Gestures: none\n" }
   "Gestures: {@counts.map((kind, count) => "{count} {kind}").join(", ")}\n"
+}
+
+pub fn run_summary(run: Player) -> Text {
+  trips = run.trips.sum(own => own.size).with_noun("trip", "trips")
+  percent = 100 * run.lowest_tank / rig.capacity(run.rig.stage)
+  lines = [
+    "Played: {trips}, and all limbs are at rest by {frames.clock(run.frame)}\n",
+    "Air: the tank was {percent}% full at its lowest\n",
+    "Interlock: {run.held_moves.with_noun("move", "moves")} held back\n",
+  ]
+  lines.join("")
 }

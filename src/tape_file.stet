@@ -1,0 +1,79 @@
+// A tape as bytes.
+//
+//   5 bytes   "BAND", and the format's version, 1
+//   4 bytes   the CRC-32 of the limbs' names in order, which says how the valves are wired
+//   4 bytes   the tape's length in frames
+//   ...       each valve's track: how many pulses it has, and then each one's gap and width
+//   4 bytes   the CRC-32 of all that comes before
+//
+// The fixed fields have their lowest byte first.
+import crc
+import leb128
+import ./frames
+import ./stage { Stage }
+import ./tape { Pulse, Tape }
+
+const signature = "BAND\u{1}"
+const header_size = 13
+
+pub table Unplayable | message: Str {
+  not_a_tape         | "this isn't a show tape"
+  damaged            | "the tape is damaged"
+  other_band         | "the tape was made for a stage with other limbs"
+}
+
+fn wiring(stage: Stage) -> u32 {
+  crc.crc32(0, stage.limbs.map(limb => "{limb.name}\n").join(""))
+}
+
+pub fn encode(stage: Stage, tape: Tape) -> List<u8> {
+  require tape.tracks.size == stage.limbs.size, tape.length <= frames.max_show
+
+  var bytes = copy signature.bytes
+  bytes.put_le32(wiring(stage))
+  bytes.put_le32(u32(tape.length))
+  for track in tape.tracks {
+    leb128.put(edit bytes, u64(track.size))
+    var previous = 0
+    for pulse in track {
+      leb128.put(edit bytes, u64(pulse.open - previous))
+      leb128.put(edit bytes, u64(pulse.close - pulse.open))
+      previous = pulse.close
+    }
+  }
+
+  bytes.put_le32(crc.crc32(0, bytes))
+  bytes
+}
+
+pub fn decode(stage: Stage, bytes: [u8]) -> Tape fails Unplayable {
+  if not bytes.starts_with(signature) { fail :not_a_tape }
+  end = bytes.size - 4
+  if end < header_size or bytes.load_le32(end) != crc.crc32(0, bytes[..end]) { fail :damaged }
+  if bytes.load_le32(5) != wiring(stage) { fail :other_band }
+  length = Int(bytes.load_le32(9))
+  if length > frames.max_show { fail :damaged }
+
+  var tracks = List<List<Pulse>>(), at = header_size
+  for _ in stage.limbs {
+    var track = List<Pulse>(), previous = 0
+    for _ in 0..read_number(bytes[..end], edit at) {
+      open = previous + read_number(bytes[..end], edit at)
+      close = open + read_number(bytes[..end], edit at)
+      if not open < close < length or (open == previous and not track.is_empty()) { fail :damaged }
+      track.push(Pulse { open, close })
+      previous = close
+    }
+
+    tracks.push(track)
+  }
+
+  if at != end { fail :damaged }
+  Tape { length, tracks }
+}
+
+fn read_number(bytes: [u8], edit at: Int) -> Size fails Unplayable {
+  number = leb128.read(bytes, edit at) else fail :damaged
+  if number > frames.max_show { fail :damaged }
+  Int(number)
+}
