@@ -47,7 +47,7 @@ test "record reports each gesture's timing" with scenarios {
         0:00:02.00  line 2     arm down    on the beat: opened 130 ms ahead
         0:00:04.00  line 3     hat tipped  on the beat: opened 100 ms ahead
         Gestures: 3 on the beat
-        Tape: 0:00:08.00 long, in 32 bytes
+        Tape: 0:00:08.00 long, in 33 bytes
         Played: 4 trips, and all limbs are at rest by 0:00:08.00
         Air: the tank was 97% full at its lowest
         Interlock: 0 moves held back
@@ -65,7 +65,7 @@ test "gestures that were left out are reported, and the exit code is 1" with sce
         0:00:01.25  line 2     arm down    too quick: its cylinder needs 110 ms more
         0:00:01.50  line 3     head bowed  blocked: arm is in the way
         Gestures: 1 on the beat, 1 too quick, 1 blocked
-        Tape: 0:00:02.00 long, in 22 bytes
+        Tape: 0:00:02.00 long, in 24 bytes
         Played: 1 trip, and all limbs are at rest by 0:00:02.00
         Air: the tank was 97% full at its lowest
         Interlock: 0 moves held back

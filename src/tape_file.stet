@@ -3,15 +3,15 @@
 //   5 bytes   "BAND", and the format's version, 1
 //   4 bytes   the CRC-32 of the limbs' names in order, which says how the valves are wired
 //   4 bytes   the tape's length in frames
-//   ...       each valve's track: how many pulses it has, and then each one's gap and width
+//   ...       the valves' tracks, as track_code.stet compresses them
 //   4 bytes   the CRC-32 of all that comes before
 //
 // The fixed fields have their lowest byte first.
 import crc
-import leb128
 import ./frames
 import ./stage { Stage }
-import ./tape { Pulse, Tape }
+import ./tape { Tape }
+import ./track_code
 
 const signature = "BAND\u{1}"
 const header_size = 13
@@ -32,16 +32,7 @@ pub fn encode(stage: Stage, tape: Tape) -> List<u8> {
   var bytes = copy signature.bytes
   bytes.put_le32(wiring(stage))
   bytes.put_le32(u32(tape.length))
-  for track in tape.tracks {
-    leb128.put(edit bytes, u64(track.size))
-    var previous = 0
-    for pulse in track {
-      leb128.put(edit bytes, u64(pulse.open - previous))
-      leb128.put(edit bytes, u64(pulse.close - pulse.open))
-      previous = pulse.close
-    }
-  }
-
+  bytes.append(track_code.encode(tape.tracks))
   bytes.put_le32(crc.crc32(0, bytes))
   bytes
 }
@@ -54,26 +45,9 @@ pub fn decode(stage: Stage, bytes: [u8]) -> Tape fails Unplayable {
   length = Int(bytes.load_le32(9))
   if length > frames.max_show { fail :damaged }
 
-  var tracks = List<List<Pulse>>(), at = header_size
-  for _ in stage.limbs {
-    var track = List<Pulse>(), previous = 0
-    for _ in 0..read_number(bytes[..end], edit at) {
-      open = previous + read_number(bytes[..end], edit at)
-      close = open + read_number(bytes[..end], edit at)
-      if not open < close < length or (open == previous and not track.is_empty()) { fail :damaged }
-      track.push(Pulse { open, close })
-      previous = close
-    }
-
-    tracks.push(track)
+  tracks = track_code.decode(bytes[header_size..end], stage.limbs.size, length) catch _ {
+    fail :damaged
   }
 
-  if at != end { fail :damaged }
   Tape { length, tracks }
-}
-
-fn read_number(bytes: [u8], edit at: Int) -> Size fails Unplayable {
-  number = leb128.read(bytes, edit at) else fail :damaged
-  if number > frames.max_show { fail :damaged }
-  Int(number)
 }

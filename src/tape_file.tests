@@ -1,5 +1,6 @@
 import random
 import ./samples { bear }
+import ./tape { Pulse }
 
 fn sample(seed: Int) -> Tape {
   var rng = random.new(seed)
@@ -60,4 +61,20 @@ test "nonsense with a true checksum can't crash the reader" (seed: u8, changes: 
   for (at, byte) in changes { bytes[9 + Int(at) % (bytes.size - 9)] = byte }
   bytes.put_le32(crc.crc32(0, bytes))
   expect refusal(stage, bytes) is none | some(:damaged)
+}
+
+// Any change to the predictor changes the bytes, and would make saved tapes unreadable. If this
+// fails, give the format a new version.
+test "the format stays the same" {
+  bytes = encode(bear(), uneven_tape())
+  expect (bytes.size, crc.crc32(0, bytes[..bytes.size - 4])) == (203, 4031258875)
+}
+
+fn uneven_tape() -> Tape {
+  tracks = List.filled_by(3, valve => List.filled_by(300, at => {
+    open = at * (5000 + 700 * valve) / 113 + 10 * (at % 3)
+    Pulse { open, close: open + 5 + at % 7 }
+  }))
+
+  Tape { length: 20_000, tracks }
 }

@@ -1,0 +1,68 @@
+#!/usr/bin/env python3
+"""Runs the built program on a four-hour evening, in which no song is played twice."""
+import os
+import random
+import re
+import subprocess
+
+HERE = os.path.dirname(os.path.abspath(__file__))
+STAGE = os.path.join(HERE, "..", "examples", "critters.stage")
+rng = random.Random(1)
+
+
+def row(steps, gap, density, longest_hold=0):
+    """Returns a random row whose gestures are at least `gap` steps apart, and don't overrun it."""
+    text = ""
+    while len(text) + gap + longest_hold <= steps:
+        if rng.random() < density:
+            text += "x" + "-" * rng.randint(0, longest_hold) + "." * (gap - 1)
+        else:
+            text += ".."
+    return text.ljust(steps, ".")
+
+
+def part(name, singer, dancer):
+    """Eight bars, in which the instruments repeat a two-bar groove and the singer never repeats."""
+    rows = {limb: row(32, 2, 0.4) * 4 for limb in ["bear.kick", "bear.snare", "wolf.strum"]}
+    rows.update({limb: row(32, 4, 0.5) * 4 for limb in ["bear.cymbal", "gator.left", "gator.right"]})
+    rows[singer] = row(128, 2, 0.7, longest_hold=2)
+    rows[dancer] = row(128, 16, 0.1, longest_hold=8)
+    return f"part {name} 4/beat\n" + "".join(f"{limb} {text}\n" for limb, text in rows.items())
+
+
+def evening():
+    text, seconds, song = "", 0, 0
+    while seconds < 4 * 3600:
+        song += 1
+        text += part(f"verse{song}", "hen.beak", "gator.tail")
+        text += part(f"chorus{song}", "wolf.jaw", "hen.wings")
+        text += part(f"bridge{song}", "hen.beak", "wolf.guitar")
+        order = "verse verse chorus verse chorus bridge chorus chorus".split()
+        tempo, pause = rng.randint(88, 132), rng.randint(20, 90)
+        text += f"play {tempo}bpm {' '.join(f'{name}{song}' for name in order)}\npause {pause}s\n"
+        seconds += len(order) * 32 * 60 / tempo + pause
+    return text
+
+
+with open("evening.show", "w") as file:
+    file.write(evening())
+
+
+def band(*arguments):
+    run = subprocess.run([os.environ["PROGRAM"], *arguments], capture_output=True, text=True)
+    assert run.stderr == "", run.stderr
+    return run
+
+
+recorded = band("record", STAGE, "evening.show", "-o", "evening.tape")
+size = os.path.getsize("evening.tape")
+assert size <= 36 * 1024, f"the tape takes {size} bytes"
+
+# The fastest songs are a little too much for the wolf's arm, and the busiest for the compressor.
+assert recorded.returncode == 1
+kinds = re.findall(r"^\d.*  ([a-z ]+): ", recorded.stdout, re.MULTILINE)
+assert set(kinds) == {"on the beat", "too quick", "short of air"}, set(kinds)
+assert len(kinds) > 100_000 and len(kinds) - kinds.count("on the beat") < 50
+
+played = band("play", STAGE, "evening.tape")
+assert played.returncode == 0 and recorded.stdout.endswith(played.stdout), played.stdout
