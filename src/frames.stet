@@ -13,5 +13,9 @@ pub fn clock(frame: Int) -> Text {
   "{seconds / 3600}:{minutes}:{(seconds % 60).zero_pad(2)}.{(frame % per_second).zero_pad(2)}"
 }
 
+// Returns the frame that's playing at a time.
+pub fn at(time: Duration) -> Int { time.ms() / ms_each }
+
+expect at(1.239s) == 123
 expect clock(0) == "0:00:00.00" and clock(372_340) == "1:02:03.40"
 expect clock(max_show) == "24:00:00.00"

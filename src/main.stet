@@ -17,15 +17,22 @@ type Command =
   // make a script's tape, play it, and report each gesture's timing
   | record(stage: cli.File, script: cli.File, Record)
   // play a tape that was saved
-  | play(stage: cli.File, tape: cli.File)
+  | play(stage: cli.File, tape: cli.File, Play)
 
 data Record {
   out: cli.File?,  // save the tape in this file
   problems: Bool,  // list only the gestures that didn't land on the beat
 }
 
+data Play {
+  stop_at: Elapsed?,  // stop the show after this long, as in 12.5s
+}
+
+type Elapsed = Duration where it >= 0s, "can't be negative"
+
 Command is cli.Cli
 Record is cli.Cli { out as "-o --out TAPE" }
+Play is cli.Cli { stop_at as "--stop-at TIME" }
 
 // A problem with the input, in words for the user.
 data BadInput { message: Text }
@@ -96,10 +103,14 @@ fn save_tape(out: cli.File, bytes: [u8], inputs: [cli.File]) {
 }
 
 // Returns the exit code.
-fn play(stage_file: cli.File, tape_path: cli.File) -> u8 {
+fn play(stage_file: cli.File, tape_path: cli.File, options: Play) -> u8 {
   band = read_stage(stage_file)
   var run = Player.new(band, read_tape(band, tape_path))
-  while not run.is_finished() { _ = run.step() }
+  stop_frame = options.stop_at.map(time => frames.at(time))
+  while not run.is_finished() {
+    if stop_frame == run.frame and run.stopped_at is none { run.stop() } else { _ = run.step() }
+  }
+
   io.with_stdout(add => add(report.run_summary(run)))
   if run.held_moves > 0 { 1 } else { 0 }
 }
@@ -107,7 +118,7 @@ fn play(stage_file: cli.File, tape_path: cli.File) -> u8 {
 fn dispatch(command: Command) -> u8 {
   match command {
     :record(stage_file, script_file, options) => record(stage_file, script_file, options)
-    :play(stage_file, tape_path) => play(stage_file, tape_path)
+    :play(stage_file, tape_path, options) => play(stage_file, tape_path, options)
   }
 }
 

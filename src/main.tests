@@ -95,6 +95,26 @@ test "a saved tape plays as it did when it was recorded" with scenarios {
   })
 }
 
+test "a stop sends the hat home before the head that supports it" with scenarios {
+  with_band(() => {
+    _ = run_command("record bear bow -o tape")
+    expect run_command("play bear tape --stop-at 3.95s") == CommandResult {
+      stdout: """
+        Stopped at 0:00:03.95
+          0:00:04.00 to 0:00:04.10  hat on
+          0:00:04.10 to 0:00:04.40  head level
+        Played: 4 trips, and all limbs are at rest by 0:00:04.40
+        Air: the tank was 95% full at its lowest
+        Interlock: 0 moves held back
+
+        """,
+    }
+
+    expect run_command("play bear tape --stop-at 1h") == run_command("play bear tape")
+    expect run_command("play bear tape --stop-at -1s").exit_code == 2
+  })
+}
+
 test "the interlock protects a stage that has changed since its tape was made" with scenarios {
   with_band(() => {
     _ = run_command("record bear bow -o tape")

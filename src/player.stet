@@ -16,6 +16,7 @@ pub type Player {
   pub readonly trips: List<List<Trip>>,  // Each limb's log.
   pub readonly held_moves: Int = 0,      // How many of the tape's cues had to wait.
   pub readonly lowest_tank: Int,
+  pub readonly stopped_at: Size? = none,
   length: Size,
   cues: List<Cue>,
   next_cue: Size = 0,
@@ -39,6 +40,20 @@ pub fn Player.new(stage: Stage, tape: Tape) -> Player {
 
 pub fn Player.is_finished(self) -> Bool {
   @frame >= @length and @waiting.is_empty() and @rig.moving.is_empty()
+}
+
+// Drops the rest of the tape, and sets every bit to 0. Strokes that have begun are finished, and
+// the interlock then lets the limbs go home in a safe order, with each support last.
+pub fn Player.stop(edit self) {
+  if @stopped_at is not none { return }
+  @stopped_at = @frame
+  @length = min(@length, @frame)
+  @cues.truncate(@next_cue)
+  @bits.fill(false)
+  @waiting.clear()
+  for limb, cylinder in @rig.cylinders {
+    if cylinder.valve { @waiting.push(limb) }
+  }
 }
 
 // Plays one frame, and returns the air that it drew.

@@ -49,3 +49,24 @@ test "whatever is on a tape, what the valves do is safe without the interlock" (
   again = played(stage, as_played)
   expect again.trips == trips and again.held_moves == 0
 }
+
+test "a stop at any frame gets every limb home safely, and starts nothing new" (seed: u32) {
+  var rng = random.new(seed)
+  stage = samples.random_stage(edit rng)
+  tape = samples.random_tape(edit rng, stage.limbs.size)
+  stop = rng.below(tape.length + 1)
+  var player = Player.new(stage, tape)
+  for _ in 0..stop { _ = player.step() }
+  player.stop()
+  while not player.is_finished() { _ = player.step() }
+
+  expect model.play_unguarded(stage, tape_of(player.trips, 0)) == player.trips
+  expect player.trips.all(own => own.all(trip => trip.open < stop))
+
+  // It ends as soon as the last limb is home, and some limb is moving all the while.
+  for frame in stop..player.frame {
+    expect player.trips.any(own => own.any(trip => {
+      trip.open <= frame < trip.land or trip.close <= frame < trip.home
+    }))
+  }
+}

@@ -5,7 +5,7 @@ import ./recorder
 import ./rig
 import ./schedule { Refusal, Slot }
 import ./script { Gesture }
-import ./stage { Stage }
+import ./stage { LimbId, Stage }
 
 pub type Outcome =
   | on_beat(Trip)
@@ -94,5 +94,26 @@ pub fn run_summary(run: Player) -> Text {
     "Air: the tank was {percent}% full at its lowest\n",
     "Interlock: {run.held_moves.with_noun("move", "moves")} held back\n",
   ]
-  lines.join("")
+  stop = if run.stopped_at is some(frame) { stop_order(run, frame) } else { "" }
+  stop + lines.join("")
+}
+
+// Lists the limbs that a stop sent home, in the order that their valves closed.
+fn stop_order(run: Player, stopped_at: Size) -> Text {
+  var returns = List<(Int, Int, LimbId)>()
+  for limb, own in run.trips {
+    if own.last() is some(trip) and trip.home > stopped_at {
+      returns.push((trip.close, trip.home, limb))
+    }
+  }
+
+  var text = "Stopped at {frames.clock(stopped_at)}\n"
+  for (close, home, limb) in returns.sorted() {
+    hardware = run.rig.stage.limbs[limb]
+    text.add(
+      "  {frames.clock(close)} to {frames.clock(home)}  {hardware.name} {hardware.rest_pose}\n"
+    )
+  }
+
+  text
 }

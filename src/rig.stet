@@ -33,12 +33,12 @@ pub type Rig {
 
   // No two limbs are ever in poses that clash, even partly.
   claim every clash in @stage.clashes {
-    (is_fully_in(@cylinders, clash.first.limb, not clash.first.is_out)
-      or is_fully_in(@cylinders, clash.second.limb, not clash.second.is_out))
+    is_clear_of(@cylinders, clash.first) or is_clear_of(@cylinders, clash.second)
   }
 
-spec fn is_fully_in(cylinders: [Cylinder], limb: Int, is_out: Bool) -> Bool {
-  cylinders.get(limb) is some(cylinder) and cylinder.valve == is_out and cylinder.steps_left == 0
+// Whether the limb is standing still in its other pose.
+spec fn is_clear_of(cylinders: [Cylinder], pose: Pose) -> Bool {
+  cylinders.get(pose.limb) is some(found) and found.valve != pose.is_out and found.steps_left == 0
 }
 
 fn clashes_involving(stage: Stage, limb: LimbId) -> List<Clash> {
@@ -80,14 +80,55 @@ fn Rig.takes_up(self, pose: Pose) -> Bool {
 
 // A limb may set off if it has finished its last stroke, and nothing is in its way.
 pub fn Rig.may_switch(self, limb: LimbId) -> Bool {
+  claim result == is_free(self, limb)
+
   @cylinders[limb].steps_left == 0 and @clashes_of[limb].all(clash => {
     not @takes_up(if clash.first.limb == limb { clash.second } else { clash.first })
   })
 }
 
+spec fn is_free(rig: Rig, limb: Int) -> Bool {
+  cylinder = rig.cylinders.get(limb) else return false
+  cylinder.steps_left == 0 and every clash in rig.stage.clashes {
+    (if clash.first.limb == limb { is_clear_of(rig.cylinders, clash.second) })
+      and (if clash.second.limb == limb { is_clear_of(rig.cylinders, clash.first) })
+  }
+}
+
+// A stop can't get stuck. Once the strokes are over, if any limb is out then one may go home.
+pub proof fn some_limb_may_go_home(rig: Rig) {
+  require every cylinder in rig.cylinders { cylinder.steps_left == 0 }
+  require any cylinder in rig.cylinders { cylinder.valve }
+  claim any limb in 0..rig.cylinders.size { rig.cylinders[limb].valve and is_free(rig, limb) }
+
+  // The limb that has the most supports can't be a support for any other that's out.
+  top = most_supported(rig, rig.cylinders.size)
+  prove rig.cylinders[top].valve and is_free(rig, top)
+}
+
+// Of the first `count` limbs, returns one that's out and has the most supports, or else -1.
+spec fn most_supported(rig: Rig, count: Int) -> Int {
+  require 0 <= count <= rig.cylinders.size
+  claim result == -1 or (0 <= result < count and rig.cylinders[result].valve)
+  claim every limb in 0..count {
+    if rig.cylinders[limb].valve {
+      result >= 0 and rig.stage.supports[limb].size <= rig.stage.supports[result].size
+    }
+  }
+
+  if count == 0 { return -1 }
+  best = most_supported(rig, count - 1)
+  if not rig.cylinders[count - 1].valve { return best }
+  if best >= 0 and rig.stage.supports[best].size > rig.stage.supports[count - 1].size {
+    return best
+  }
+
+  count - 1
+}
+
 // Switches a limb's valve, unless the interlock forbids it, and returns whether it did.
 pub fn Rig.switch(edit self, limb: LimbId) -> Bool {
-  claim result == (old self).may_switch(limb)
+  claim result == is_free(old self, limb)
   claim @cylinders[limb].valve == ((old @cylinders)[limb].valve != result)
   claim @stage == old @stage
 
