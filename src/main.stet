@@ -112,7 +112,7 @@ fn play(stage_file: cli.File, tape_path: cli.File, options: Play) -> u8 {
   }
 
   io.with_stdout(add => add(report.run_summary(run)))
-  if run.held_moves > 0 { 1 } else { 0 }
+  if run.held_at.size > 0 { 1 } else { 0 }
 }
 
 fn dispatch(command: Command) -> u8 {

@@ -13,8 +13,8 @@ pub data Trip { open: Size, land: Size = 0, close: Size = 0, home: Size = 0 }
 pub type Player {
   pub readonly rig: Rig,
   pub readonly frame: Size = 0,
-  pub readonly trips: List<List<Trip>>,  // Each limb's log.
-  pub readonly held_moves: Int = 0,      // How many of the tape's cues had to wait.
+  pub readonly trips: List<List<Trip>>,   // Each limb's log.
+  pub readonly held_at: List<Size> = [],  // The frame of each cue that had to wait.
   pub readonly lowest_tank: Int,
   pub readonly stopped_at: Size? = none,
   length: Size,
@@ -66,7 +66,7 @@ pub fn Player.step(edit self) -> Int {
 
   if not @waiting.is_empty() { @switch_valves() }
   for cue in @cues[first_cue..@next_cue] {
-    if @rig.cylinders[cue.limb].valve != cue.bit { @held_moves += 1 }
+    if @rig.cylinders[cue.limb].valve != cue.bit { @held_at.push(@frame) }
   }
 
   drawn = @rig.advance(edit @arrived)
@@ -80,7 +80,7 @@ pub fn Player.step(edit self) -> Int {
   drawn
 }
 
-fn Player.set_bit(edit self, limb: LimbId, bit: Bool) {
+pub fn Player.set_bit(edit self, limb: LimbId, bit: Bool) {
   @bits[limb] = bit
   _ = @waiting.push_unique(limb)
 }

@@ -18,18 +18,18 @@ fn bear_tape(pulses: [(LimbId, Size, Size)]) -> Tape {
 test "a limb follows its bit" {
   player = played(bear(), bear_tape([(arm, 10, 50)]))
   expect player.trips == [[Trip { open: 10, land: 23, close: 50, home: 73 }], [], []]
-  expect player.held_moves == 0 and player.frame == 300
+  expect player.held_at.size == 0 and player.frame == 300
 }
 
 test "a move that would collide waits until the way is clear" {
   player = played(bear(), bear_tape([(arm, 10, 50), (head, 60, 200)]))
   expect player.trips[head] == [Trip { open: 73, land: 103, close: 200, home: 230 }]
-  expect player.held_moves == 1
+  expect player.held_at.size == 1
 }
 
 test "a pulse that ends before the way is clear is missed" {
   player = played(bear(), bear_tape([(hat, 10, 50)]))
-  expect player.trips == [[], [], []] and player.held_moves == 1
+  expect player.trips == [[], [], []] and player.held_at.size == 1
 }
 
 test "the player goes on past the end of the tape until every limb is home" {
@@ -47,7 +47,7 @@ test "whatever is on a tape, what the valves do is safe without the interlock" (
   expect model.play_unguarded(stage, as_played) == trips
 
   again = played(stage, as_played)
-  expect again.trips == trips and again.held_moves == 0
+  expect again.trips == trips and again.held_at.size == 0
 }
 
 test "a stop at any frame gets every limb home safely, and starts nothing new" (seed: u32) {

@@ -92,7 +92,7 @@ pub fn run_summary(run: Player) -> Text {
   lines = [
     "Played: {trips}, and all limbs are at rest by {frames.clock(run.frame)}\n",
     "Air: the tank was {percent}% full at its lowest\n",
-    "Interlock: {run.held_moves.with_noun("move", "moves")} held back\n",
+    "Interlock: {run.held_at.size.with_noun("move", "moves")} held back\n",
   ]
   stop = if run.stopped_at is some(frame) { stop_order(run, frame) } else { "" }
   stop + lines.join("")

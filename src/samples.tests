@@ -24,8 +24,8 @@ pub fn bear(air: Str = plenty, more: Str = "") -> Stage {
     """)
 }
 
-// Returns a stage of up to six limbs, named by number, with both kinds of clash. Unless it's given
-// `air`, it may well run short when it's busy.
+// Returns a stage of up to six limbs, named by number, with habits and both kinds of clash.
+// Unless it's given `air`, it may well run short when it's busy.
 pub fn random_stage(edit rng: random.Rng, air: Text? = none) -> Stage {
   count = rng.between(1, 6)
   compressor = if rng.chance(0.5) { rng.between(20, 400) } else { rng.between(400, 6000) }
@@ -34,6 +34,10 @@ pub fn random_stage(edit rng: random.Rng, air: Text? = none) -> Stage {
   for limb in 0..count {
     times = "out {rng.between(1, 200)}ms back {rng.between(1, 200)}ms hose {rng.below(40)}ms"
     text += "limb {limb} in out {times} air {rng.between(1, 100)}ml\n"
+  }
+
+  for _ in 0..rng.below(2 * count) {
+    text += "idle {rng.below(count)} every {rng.between(1000, 2000)}ms hold {rng.below(600)}ms\n"
   }
 
   for _ in 0..rng.below(2 * count) {

@@ -31,10 +31,14 @@ pub data Pose { limb: LimbId, is_out: Bool }
 // second limb *supports* the first: it has to be fully out for as long as the first isn't at rest.
 pub data Clash { first: Pose, second: Pose }
 
+// What a limb does in a quiet moment, such as a blink. It does it about once in each `interval`.
+pub data Habit { limb: LimbId, interval: Size, hold: Delay }
+
 pub type Stage {
   pub readonly air: Air,
   pub readonly limbs: List<Limb>,
   pub readonly clashes: List<Clash>,
+  pub readonly habits: List<Habit>,
 
   // For each limb, its supports and theirs in turn, with each one before those that support it.
   pub readonly supports: List<List<LimbId>>,
@@ -72,14 +76,15 @@ pub fn find_limb(limbs: [Limb], line: Line, name: Str) -> LimbId {
 }
 
 pub fn parse(text: Str) -> Stage {
-  var air: Air? = none, limbs = List<Limb>(), clashes = List<Clash>()
+  var air: Air? = none, limbs = List<Limb>(), clashes = List<Clash>(), habits = List<Habit>()
   for line in syntax.lines(text) {
     match line.words[0] {
       "air" if air is none => air = parse_air(line)
       "air" => fail line.mistake("there's already an air line")
       "limb" => limbs.push(parse_limb(line, limbs))
       "clash" => clashes.push(parse_clash(line, limbs))
-      else => fail line.mistake("expected air, limb or clash")
+      "idle" => habits.push(parse_habit(line, limbs))
+      else => fail line.mistake("expected air, limb, clash or idle")
     }
   }
 
@@ -91,7 +96,7 @@ pub fn parse(text: Str) -> Stage {
   }
 
   supports = find_supports(limbs, clashes)
-  Stage { air: supply, limbs, clashes, supports }
+  Stage { air: supply, limbs, clashes, habits, supports }
 }
 
 fn parse_air(line: Line) -> Air {
@@ -152,6 +157,17 @@ fn parse_pose(line: Line, limbs: [Limb], name: Str, pose: Str) -> Pose {
   if pose == limbs[limb].out_pose { return Pose { limb, is_out: true } }
   if pose == limbs[limb].rest_pose { return Pose { limb, is_out: false } }
   fail line.mistake("{name} has no pose {pose}")
+}
+
+fn parse_habit(line: Line, limbs: [Limb]) -> Habit {
+  [_, name, "every", interval, "hold", hold] =
+    line.words else fail line.mistake("expected a line like: idle bear.lids every 4s hold 60ms")
+
+  Habit {
+    limb: find_limb(limbs, line, name),
+    interval: line.duration(interval, 1s, 24h),
+    hold: line.duration(hold, 0s, 10s),
+  }
 }
 
 // Fails if the clashes leave some limb with no way to move.

@@ -76,3 +76,10 @@ test "clashes that pin a limb are refused" {
   expect refusal(three_limbs(["a out b in", "a out c in", "b out c out"]))
     == "0: a can never move: b and c would both have to be out, and they clash"
 }
+
+test "an idle line gives a limb a habit" {
+  expect parse(three_limbs([]) + "idle b every 4s hold 60ms").habits
+    == [Habit { limb: 1, interval: 400, hold: 6 }]
+  expect refusal(three_limbs([]) + "idle b").starts_with("5: expected a line like: idle")
+  expect refusal(three_limbs([]) + "idle d every 4s hold 0s") == "5: there's no limb d"
+}
