@@ -1,0 +1,51 @@
+// A tape as an audience sees it, with idle gestures in the quiet moments.
+import ./idle { Idler }
+import ./player { Player, Trip }
+import ./preview { Preview }
+import ./stage { Stage }
+import ./tape { Tape }
+
+pub type Performance { pub readonly run: Player, preview: Preview, idler: Idler }
+
+// The same seed gives the same idle gestures.
+pub fn Performance.new(stage: Stage, tape: Tape, seed: Int) -> Performance {
+  preview = Preview.new(stage, tape)
+
+  // It plays the moves that the interlock let through in the preview. Otherwise an idle gesture
+  // could clear the way for one that was held back.
+  run = Player.new(stage, player.tape_of(preview.trips, preview.length))
+  Performance { run, preview, idler: Idler.new(stage, seed) }
+}
+
+pub fn Performance.is_finished(self) -> Bool { @run.is_finished() }
+
+pub fn Performance.stop(edit self) { @run.stop() }
+
+// Plays one frame.
+pub fn Performance.step(edit self) {
+  if @run.stopped_at is not none {
+    _ = @run.step()
+    return
+  }
+
+  // A scripted move keeps its timing if its valve switches on cue, and its piston is no slower.
+  is_as_fast = @run.rig.speed() == @preview.forecast.speed(@run.frame)
+  @idler.act(@preview, edit @run)
+  _ = @run.step()
+  if not (is_as_fast and @run.held_at.is_empty()) { panic("an idle gesture delayed the tape") }
+}
+
+pub fn Performance.idle_count(self) -> Int { @idler.opens.sum(own => own.size) }
+
+// How many of the tape's moves the interlock held back, before any stop.
+pub fn Performance.held_count(self) -> Int {
+  @preview.held_at.count(frame => frame < (@run.stopped_at else @run.frame))
+}
+
+// Returns each limb's log, without the idle gestures.
+pub fn Performance.scripted_trips(self) -> List<List<Trip>> {
+  List.filled_by(@run.trips.size, limb => {
+    idle_opens = Set.of(@idler.opens[limb])
+    @run.trips[limb].filter(trip => not idle_opens.has(trip.open))
+  })
+}
