@@ -36,3 +36,12 @@ clash wolf.guitar high    hen.wings spread      # They stand side by side.
 clash gator.tail swung    gator.body upright    # His tail only clears the stool when he leans.
 clash hen.wings spread    hen.mic near          # The microphone swings away first.
 clash hen.head turned     hen.wings spread
+
+idle bear.lids   every 4s  hold   60ms
+idle bear.eyes   every 9s  hold 1200ms
+idle wolf.lids   every 5s  hold   60ms
+idle wolf.eyes   every 7s  hold  900ms
+idle gator.lids  every 8s  hold  300ms
+idle gator.eyes  every 12s hold 2000ms
+idle hen.lids    every 3s  hold   40ms
+idle hen.head    every 6s  hold  700ms

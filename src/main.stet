@@ -3,7 +3,7 @@ import cli
 import io
 import system
 import ./frames
-import ./player { Player }
+import ./performance { Performance }
 import ./recorder
 import ./report { Report }
 import ./script
@@ -25,14 +25,17 @@ data Record {
 }
 
 data Play {
-  stop_at: Elapsed?,  // stop the show after this long, as in 12.5s
+  stop_at: Elapsed?,         // stop the show after this long, as in 12.5s
+  seed: Int = default_seed,  // choose other blinks and glances
 }
+
+const default_seed = 1
 
 type Elapsed = Duration where it >= 0s, "can't be negative"
 
 Command is cli.Cli
 Record is cli.Cli { out as "-o --out TAPE" }
-Play is cli.Cli { stop_at as "--stop-at TIME" }
+Play is cli.Cli { stop_at as "--stop-at TIME", seed as "--seed N" }
 
 // A problem with the input, in words for the user.
 data BadInput { message: Text }
@@ -73,20 +76,21 @@ fn record(stage_file: cli.File, script_file: cli.File, options: Record) -> u8 {
 
   // What's played is what the bytes hold, so the report is true of the saved tape.
   saved = tape_file.decode(band, bytes) catch _ { panic("a new tape can be read back") }
-  var run = Player.new(band, saved)
-  while not run.is_finished() { _ = run.step() }
+  var played = Performance.new(band, saved, default_seed)
+  while not played.is_finished() { played.step() }
 
+  trips = played.scripted_trips()
   var timings = Report.new(band)
   io.with_stdout(add => {
     for at, gesture in show.gestures {
-      outcome = report.outcome(gesture, recording.slots[at], run.trips[gesture.limb])
+      outcome = report.outcome(gesture, recording.slots[at], trips[gesture.limb])
       timings.count(outcome)
       if not (options.problems and outcome is :on_beat(_)) { add(timings.line(gesture, outcome)) }
     }
 
     add(timings.totals())
     add("Tape: {frames.clock(saved.length)} long, in {bytes.size.with_commas()} bytes\n")
-    add(report.run_summary(run))
+    add(report.summary(played))
   })
 
   if timings.problems > 0 { 1 } else { 0 }
@@ -105,14 +109,12 @@ fn save_tape(out: cli.File, bytes: [u8], inputs: [cli.File]) {
 // Returns the exit code.
 fn play(stage_file: cli.File, tape_path: cli.File, options: Play) -> u8 {
   band = read_stage(stage_file)
-  var run = Player.new(band, read_tape(band, tape_path))
+  var played = Performance.new(band, read_tape(band, tape_path), options.seed)
   stop_frame = options.stop_at.map(time => frames.at(time))
-  while not run.is_finished() {
-    if stop_frame == run.frame and run.stopped_at is none { run.stop() } else { _ = run.step() }
-  }
+  while not played.is_finished() { played.step_or_stop(stop_frame) }
 
-  io.with_stdout(add => add(report.run_summary(run)))
-  if run.held_at.size > 0 { 1 } else { 0 }
+  io.with_stdout(add => add(report.summary(played)))
+  if played.held_count() > 0 { 1 } else { 0 }
 }
 
 fn dispatch(command: Command) -> u8 {

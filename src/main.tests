@@ -1,6 +1,7 @@
 // These tests run the real main on a simulated machine.
 import server/scenarios {
-  CommandResult, check_all_or_nothing, read_file, run_command, start_command, write_file,
+  CommandResult, check_all_or_nothing, read_file, read_file_bytes, run_command, start_command,
+  write_file,
 }
 
 const bear = """
@@ -48,7 +49,7 @@ test "record reports each gesture's timing" with scenarios {
         0:00:04.00  line 3     hat tipped  on the beat: opened 100 ms ahead
         Gestures: 3 on the beat
         Tape: 0:00:08.00 long, in 33 bytes
-        Played: 4 trips, and all limbs are at rest by 0:00:08.00
+        Played: 4 moves from the tape and 0 idle, all at rest by 0:00:08.00
         Air: the tank was 97% full at its lowest
         Interlock: 0 moves held back
 
@@ -66,7 +67,7 @@ test "gestures that were left out are reported, and the exit code is 1" with sce
         0:00:01.50  line 3     head bowed  blocked: arm is in the way
         Gestures: 1 on the beat, 1 too quick, 1 blocked
         Tape: 0:00:02.00 long, in 24 bytes
-        Played: 1 trip, and all limbs are at rest by 0:00:02.00
+        Played: 1 move from the tape and 0 idle, all at rest by 0:00:02.00
         Air: the tank was 97% full at its lowest
         Interlock: 0 moves held back
 
@@ -90,7 +91,7 @@ test "a saved tape plays as it did when it was recorded" with scenarios {
   with_band(() => {
     recorded = run_command("record bear bow -o tape")
     played = run_command("play bear tape")
-    expect played.exit_code == 0 and played.stdout.starts_with("Played: 4 trips")
+    expect played.exit_code == 0 and played.stdout.starts_with("Played: 4 moves")
     expect recorded.stdout.ends_with(played.stdout)
   })
 }
@@ -103,7 +104,7 @@ test "a stop sends the hat home before the head that supports it" with scenarios
         Stopped at 0:00:03.95
           0:00:04.00 to 0:00:04.10  hat on
           0:00:04.10 to 0:00:04.40  head level
-        Played: 4 trips, and all limbs are at rest by 0:00:04.40
+        Played: 4 moves from the tape and 0 idle, all at rest by 0:00:04.40
         Air: the tank was 95% full at its lowest
         Interlock: 0 moves held back
 
@@ -112,6 +113,16 @@ test "a stop sends the hat home before the head that supports it" with scenarios
 
     expect run_command("play bear tape --stop-at 1h") == run_command("play bear tape")
     expect run_command("play bear tape --stop-at -1s").exit_code == 2
+  })
+}
+
+test "idle gestures are played, but change neither the tape nor the timings" with scenarios {
+  with_band(() => {
+    write_file("lively", bear + "\nidle arm every 1s hold 0s")
+    plain = run_command("record bear bow -o plain").stdout.lines()[..5].join("\n")
+    lively = run_command("record lively bow -o tape").stdout
+    expect lively.starts_with(plain) and not lively.contains(" 0 idle")
+    expect read_file_bytes("tape") == read_file_bytes("plain")
   })
 }
 

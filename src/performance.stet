@@ -35,6 +35,11 @@ pub fn Performance.step(edit self) {
   if not (is_as_fast and @run.held_at.is_empty()) { panic("an idle gesture delayed the tape") }
 }
 
+// Plays one frame, unless it's time to stop.
+pub fn Performance.step_or_stop(edit self, stop_frame: Int?) {
+  if stop_frame == @run.frame and @run.stopped_at is none { @stop() } else { @step() }
+}
+
 pub fn Performance.idle_count(self) -> Int { @idler.opens.sum(own => own.size) }
 
 // How many of the tape's moves the interlock held back, before any stop.

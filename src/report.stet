@@ -1,5 +1,6 @@
 // Says how each gesture really came out when its tape was played.
 import ./frames
+import ./performance { Performance }
 import ./player { Player, Trip }
 import ./recorder
 import ./rig
@@ -86,13 +87,15 @@ pub fn Report.totals(self) -> Text {
   "Gestures: {@counts.map((kind, count) => "{count} {kind}").join(", ")}\n"
 }
 
-pub fn run_summary(run: Player) -> Text {
-  trips = run.trips.sum(own => own.size).with_noun("trip", "trips")
+pub fn summary(played: Performance) -> Text {
+  run = played.run
+  idle = played.idle_count()
+  scripted = (run.trips.sum(own => own.size) - idle).with_noun("move", "moves")
   percent = 100 * run.lowest_tank / rig.capacity(run.rig.stage)
   lines = [
-    "Played: {trips}, and all limbs are at rest by {frames.clock(run.frame)}\n",
+    "Played: {scripted} from the tape and {idle.with_commas()} idle, all at rest by {frames.clock(run.frame)}\n",
     "Air: the tank was {percent}% full at its lowest\n",
-    "Interlock: {run.held_at.size.with_noun("move", "moves")} held back\n",
+    "Interlock: {played.held_count().with_noun("move", "moves")} held back\n",
   ]
   stop = if run.stopped_at is some(frame) { stop_order(run, frame) } else { "" }
   stop + lines.join("")
