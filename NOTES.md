@@ -6,7 +6,8 @@ SPEC.md is a brief, so these were decided without the owner.
 - **Should a gesture that can't make its beat be played late?** It's left out and reported. A late
   stroke looks wrong, and would make the strokes after it late too.
 - **Do blinks and glances belong on the tape?** The player adds them, so they take no room on it.
-- **How big is "an evening", and "a few dozen kilobytes"?** Taken as four hours, and 48 KB.
+- **How big is "an evening", and "a few dozen kilobytes"?** Taken as up to five hours, and 48 KB.
+  A script with no pattern in it can need more. Its tape is still saved, but is reported as too big.
 
 ## Rules that must always hold
 1. Two limbs are never in poses that collide, even while they travel.

@@ -22,6 +22,8 @@ type Command =
 data Record {
   out: cli.File?,  // save the tape in this file
   problems: Bool,  // list only the gestures that didn't land on the beat
+  // play the tape on this stage, which has the same limbs but other timings or air
+  worn: cli.File?,
 }
 
 data Play {
@@ -34,7 +36,7 @@ const default_seed = 1
 type Elapsed = Duration where it >= 0s, "can't be negative"
 
 Command is cli.Cli
-Record is cli.Cli { out as "-o --out TAPE" }
+Record is cli.Cli { out as "-o --out TAPE", worn as "--worn STAGE" }
 Play is cli.Cli { stop_at as "--stop-at TIME", seed as "--seed N" }
 
 // A problem with the input, in words for the user.
@@ -46,8 +48,12 @@ fn read_stage(file: cli.File) -> Stage {
 
 fn read_tape(band: Stage, file: cli.File) -> Tape {
   bytes = io.read(file.path()) catch e { fail BadInput { message: e.unquoted() } }
+  decode_tape(band, bytes, file)
+}
+
+fn decode_tape(band: Stage, bytes: [u8], at_fault: cli.File) -> Tape {
   tape_file.decode(band, bytes) catch reason {
-    fail BadInput { message: "{file.text()}: {reason.message}" }
+    fail BadInput { message: "{at_fault.text()}: {reason.message}" }
   }
 }
 
@@ -71,12 +77,14 @@ fn record(stage_file: cli.File, script_file: cli.File, options: Record) -> u8 {
     fail BadInput { message: "{script_file.text()}: the show would last more than a day" }
   }
 
-  bytes = tape_file.encode(band, recording.tape)
-  if options.out is some(out) { save_tape(out, bytes, [stage_file, script_file]) }
-
   // What's played is what the bytes hold, so the report is true of the saved tape.
-  saved = tape_file.decode(band, bytes) catch _ { panic("a new tape can be read back") }
-  var played = Performance.new(band, saved, default_seed)
+  bytes = tape_file.encode(band, recording.tape)
+  venue_file = options.worn else stage_file
+  venue = if options.worn is some(worn) { read_stage(worn) } else { copy band }
+  saved = decode_tape(venue, bytes, venue_file)
+  if options.out is some(out) { save_tape(out, bytes, [stage_file, script_file, venue_file]) }
+
+  var played = Performance.new(venue, saved, default_seed)
   while not played.is_finished() { played.step() }
 
   trips = played.scripted_trips()
@@ -89,11 +97,12 @@ fn record(stage_file: cli.File, script_file: cli.File, options: Record) -> u8 {
     }
 
     add(timings.totals())
-    add("Tape: {frames.clock(saved.length)} long, in {bytes.size.with_commas()} bytes\n")
+    add(report.tape_size(saved.length, bytes.size))
     add(report.summary(played))
   })
 
-  if timings.problems > 0 { 1 } else { 0 }
+  is_too_big = bytes.size > tape_file.size_budget(saved.length)
+  if timings.problems > 0 or is_too_big or played.held_count() > 0 { 1 } else { 0 }
 }
 
 fn save_tape(out: cli.File, bytes: [u8], inputs: [cli.File]) {

@@ -76,6 +76,23 @@ test "gestures that were left out are reported, and the exit code is 1" with sce
   })
 }
 
+test "on a worn stage, the report shows what lands late" with scenarios {
+  with_band(() => {
+    write_file("slow", bear.replace("out 300ms", "out 400ms"))
+    result = run_command("record bear bow --worn slow --problems")
+    expect result.exit_code == 1
+      and result.stdout.lines()[..2] == [
+        "0:00:04.00  line 3     hat tipped  off the beat: opened 0 ms ahead, landed 100 ms late",
+        "Gestures: 2 on the beat, 1 off the beat",
+      ]
+
+    write_file("wolf", bear.replace("hat", "ear"))
+    expect run_command("record bear bow --worn wolf -o tape")
+      == refused("wolf: the tape was made for a stage with other limbs")
+    expect read_file("tape") is none
+  })
+}
+
 test "a mistake in a file is refused, with its place" with scenarios {
   with_band(() => {
     write_file("empty", "")

@@ -7,6 +7,7 @@ import ./rig
 import ./schedule { Refusal, Slot }
 import ./script { Gesture }
 import ./stage { LimbId, Stage }
+import ./tape_file
 
 pub type Outcome =
   | on_beat(Trip)
@@ -85,6 +86,12 @@ fn ms(frame_count: Int) -> Text { "{frame_count * frames.ms_each} ms" }
 pub fn Report.totals(self) -> Text {
   if @counts.is_empty() { return "Gestures: none\n" }
   "Gestures: {@counts.map((kind, count) => "{count} {kind}").join(", ")}\n"
+}
+
+pub fn tape_size(length: Size, size: Size) -> Text {
+  budget = tape_file.size_budget(length)
+  excess = if size > budget { ", which is over its budget of {budget.with_commas()}" } else { "" }
+  "Tape: {frames.clock(length)} long, in {size.with_commas()} bytes{excess}\n"
 }
 
 pub fn summary(played: Performance) -> Text {

@@ -46,3 +46,9 @@ test "the totals count each kind of outcome" {
   report.count(:missed)
   expect report.totals() == "Gestures: 1 on the beat, 2 missed\n" and report.problems == 2
 }
+
+test "a tape has 48 KB for each five hours or part of them" {
+  expect tape_size(1_800_000, 49_152) == "Tape: 5:00:00.00 long, in 49,152 bytes\n"
+  expect tape_size(1_800_000, 49_153).ends_with("bytes, which is over its budget of 49,152\n")
+  expect not tape_size(1_800_001, 49_153).contains("over") and not tape_size(0, 21).contains("over")
+}

@@ -15,12 +15,16 @@ import ./track_code
 
 const signature = "BAND\u{1}"
 const header_size = 13
+const evening = 5 * 60 * 60 * frames.per_second
 
 pub table Unplayable | message: Str {
   not_a_tape         | "this isn't a show tape"
   damaged            | "the tape is damaged"
   other_band         | "the tape was made for a stage with other limbs"
 }
+
+// The bytes that a tape of this length ought to fit in, which is 48 KB for each evening it takes.
+pub fn size_budget(length: Size) -> Int { 48 * 1024 * max(length.ceil_div(evening), 1) }
 
 fn wiring(stage: Stage) -> u32 {
   crc.crc32(0, stage.limbs.map(limb => "{limb.name}\n").join(""))

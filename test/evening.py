@@ -66,3 +66,11 @@ assert len(kinds) > 100_000 and len(kinds) - kinds.count("on the beat") < 50
 
 played = band("play", STAGE, "evening.tape")
 assert played.returncode == 0 and recorded.stdout.endswith(played.stdout), played.stdout
+
+# Noise can't be compressed, so its tape is reported as too big.
+with open("noise.show", "w") as file:
+    notes = ("x" + "-" * rng.randrange(8) + "." * rng.randrange(10, 18) for _ in range(80_000))
+    file.write(f"part noise 100/beat\nhen.beak {''.join(notes)}\nplay 60bpm noise\n")
+noise = band("record", STAGE, "noise.show", "--problems")
+assert noise.stdout.startswith("Gestures: 80000 on the beat\n"), noise.stdout
+assert noise.returncode == 1 and "over its budget of 49,152" in noise.stdout, noise.stdout
