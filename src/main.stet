@@ -1,4 +1,4 @@
-// The band command. Only this module reads files or prints.
+// The band command. It reads the files, and prints what the other modules work out.
 import cli
 import io
 import system
@@ -11,6 +11,7 @@ import ./stage { Stage }
 import ./syntax
 import ./tape { Tape }
 import ./tape_file
+import ./watch
 
 // Makes show tapes for a band of air-powered animals, and plays them on a simulated stage.
 type Command =
@@ -27,6 +28,7 @@ data Record {
 }
 
 data Play {
+  watch: Bool,               // play in real time and draw the pistons, until Ctrl-C stops the show
   stop_at: Elapsed?,         // stop the show after this long, as in 12.5s
   seed: Int = default_seed,  // choose other blinks and glances
 }
@@ -120,7 +122,11 @@ fn play(stage_file: cli.File, tape_path: cli.File, options: Play) -> u8 {
   band = read_stage(stage_file)
   var played = Performance.new(band, read_tape(band, tape_path), options.seed)
   stop_frame = options.stop_at.map(time => frames.at(time))
-  while not played.is_finished() { played.step_or_stop(stop_frame) }
+  if options.watch {
+    watch.watch(edit played, stop_frame)
+  } else {
+    while not played.is_finished() { played.step_or_stop(stop_frame) }
+  }
 
   io.with_stdout(add => add(report.summary(played)))
   if played.held_count() > 0 { 1 } else { 0 }

@@ -1,4 +1,5 @@
 // These tests run the real main on a simulated machine.
+import tasks
 import server/scenarios {
   CommandResult, check_all_or_nothing, read_file, read_file_bytes, run_command, start_command,
   write_file,
@@ -130,6 +131,31 @@ test "a stop sends the hat home before the head that supports it" with scenarios
 
     expect run_command("play bear tape --stop-at 1h") == run_command("play bear tape")
     expect run_command("play bear tape --stop-at -1s").exit_code == 2
+  })
+}
+
+test "watching takes as long as the show, and ends with the same summary" with scenarios {
+  with_band(() => {
+    _ = run_command("record bear bow -o tape")
+    summary = run_command("play bear tape").stdout
+    start = Clock.monotonic()
+    watched = run_command("play bear tape --watch")
+    expect 8s <= Clock.monotonic() - start < 8.5s
+    expect watched.stdout.contains("██████ head\n██████ hat") and watched.stdout.ends_with(summary)
+  })
+}
+
+test "Ctrl-C sends the limbs home in a safe order before the program ends" with scenarios {
+  with_band(() => {
+    _ = run_command("record bear bow -o tape")
+    process = start_command("play bear tape --watch", has_terminal: true)
+    _ = tasks.sleep(5s)
+    process.signal(:int)
+    expect process.wait_for_exit(1s) == 130
+
+    (_, some(ending)) = process.terminal_output().cut_text("Stopped at") else panic("no stop")
+    lines = ending.lines()
+    expect lines[1].ends_with("hat on") and lines[2].ends_with("head level")
   })
 }
 
