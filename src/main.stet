@@ -19,6 +19,8 @@ type Command =
   | record(stage: cli.File, script: cli.File, Record)
   // play a tape that was saved
   | play(stage: cli.File, tape: cli.File, Play)
+  // print a tape's valve bits, with a row for each frame in which they change
+  | bits(stage: cli.File, tape: cli.File)
 
 data Record {
   out: cli.File?,  // save the tape in this file
@@ -132,10 +134,30 @@ fn play(stage_file: cli.File, tape_path: cli.File, options: Play) -> u8 {
   if played.held_count() > 0 { 1 } else { 0 }
 }
 
+// Returns the exit code.
+fn print_bits(stage_file: cli.File, tape_path: cli.File) -> u8 {
+  band = read_stage(stage_file)
+  cues = read_tape(band, tape_path).cues()
+  var row = List.filled(band.limbs.size, u8('0'))
+  io.with_stdout(add => {
+    add("# {band.limbs.map(limb => limb.name).join(" ")}\n")
+    for changes in cues.chunks_by(cue => cue.frame) {
+      for cue in changes {
+        row[cue.limb] = if cue.bit { '1' } else { '0' }
+      }
+
+      add(concat([frames.clock(changes[0].frame), "  ", row, "\n"]))
+    }
+  })
+
+  0
+}
+
 fn dispatch(command: Command) -> u8 {
   match command {
     :record(stage_file, script_file, options) => record(stage_file, script_file, options)
     :play(stage_file, tape_path, options) => play(stage_file, tape_path, options)
+    :bits(stage_file, tape_path) => print_bits(stage_file, tape_path)
   }
 }
 

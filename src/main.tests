@@ -114,6 +114,26 @@ test "a saved tape plays as it did when it was recorded" with scenarios {
   })
 }
 
+test "bits prints the tape, in which the head bows before the hat tips" with scenarios {
+  with_band(() => {
+    _ = run_command("record bear bow -o tape")
+    expect run_command("bits bear tape") == CommandResult {
+      stdout: """
+        # arm head hat
+        0:00:00.87  100
+        0:00:01.00  000
+        0:00:01.87  100
+        0:00:02.00  000
+        0:00:03.60  010
+        0:00:03.90  011
+        0:00:06.00  010
+        0:00:06.10  000
+
+        """,
+    }
+  })
+}
+
 test "a stop sends the hat home before the head that supports it" with scenarios {
   with_band(() => {
     _ = run_command("record bear bow -o tape")
