@@ -130,6 +130,16 @@ spec fn most_supported(rig: Rig, count: Int) -> Int {
 pub fn Rig.switch(edit self, limb: LimbId) -> Bool {
   claim result == is_free(old self, limb)
   claim @cylinders[limb].valve == ((old @cylinders)[limb].valve != result)
+
+  // The limb has its whole stroke ahead of it, and no other limb is touched.
+  claim if result {
+    @cylinders[limb].steps_left == @stage.limbs[limb].travel(@cylinders[limb].valve) * full_speed
+  }
+
+  claim every other, was in old @cylinders {
+    if other != limb or not result { @cylinders[other] == was }
+  }
+
   claim @stage == old @stage
 
   if not @may_switch(limb) { return false }
@@ -150,6 +160,11 @@ pub fn Rig.switch(edit self, limb: LimbId) -> Bool {
 // Runs for one frame. Adds the limbs that finish a stroke to `arrived`, and returns the air drawn.
 pub fn Rig.advance(edit self, edit arrived: List<LimbId>) -> Int {
   claim @stage == old @stage
+
+  // Time alone switches no valve, and moves no piston backward.
+  claim every limb, was in old @cylinders {
+    @cylinders[limb].valve == was.valve and @cylinders[limb].steps_left <= was.steps_left
+  }
 
   speed = @speed()
   var drawn = 0, at = 0
