@@ -17,3 +17,27 @@ SPEC.md is a brief, so these were decided without the owner.
 4. Whenever the show is stopped, every limb gets back to rest, in an order that keeps rule 1.
 5. A tape plays back exactly the bits that were recorded, and a damaged one is refused.
 6. An evening's tape fits in a few dozen kilobytes.
+
+## Other rules
+- A frame of tape is 10 ms. A stage's times are rounded up to whole frames, and beats to the nearest.
+- A gesture is on the beat if it lands in its frame or the one before. Only low pressure makes it early.
+- A tape begins with a count-in of whole seconds, enough for any limb to make the first beat. All
+  times, including `--stop-at`, are counted from the start of the tape.
+- When two gestures don't both fit, the earlier beat wins, and in a tie the earlier line.
+- A support stays out between gestures if it has no time to go home, and its own gesture may be held
+  longer than the script says. It's never brought out early for its own gesture, so a gesture and
+  its support's can't land on the same beat.
+- A gesture that's left out for lack of air isn't tried again, so a badly overloaded compressor
+  loses somewhat more gestures than it has to.
+- A stroke is never reversed halfway, even by a stop.
+- An idle gesture comes at half to one and a half times its interval, or later if there's no room or
+  no spare air. It keeps half a second away from its own limb's scripted moves, but the rest of the
+  figure may be playing. It never moves a support.
+- A tape plays on any stage that has the same limb names in the same order. If that stage is slower,
+  each valve follows its bit as soon as it's safe, and a pulse that's over by then is missed.
+- A stage is refused if two rest poses clash, if its clashes leave a limb no way to move, if its tank
+  can't hold two strokes of every limb, or if its compressor can't fill the tank in an hour.
+- A show lasts at most a day. Travel times, hose delays and idle holds are at most 10 s, amounts of
+  air at most 1,000 liters, tempos at most 1,000 bpm, and a step is no shorter than a frame.
+- A limb is declared before any clash or idle line that names it, and a part before it's played.
+  A limb named `part`, `play` or `pause` can't be scripted.
