@@ -32,7 +32,7 @@ SPEC.md is a brief, so these were decided without the owner.
 - A stroke is never reversed halfway, even by a stop.
 - An idle gesture comes at half to one and a half times its interval, or later if there's no room or
   no spare air. It keeps half a second away from its own limb's scripted moves, but the rest of the
-  figure may be playing. It never moves a support.
+  figure may be playing. One that needs a support only happens while the tape has that out.
 - A tape plays on any stage that has the same limb names in the same order. If that stage is slower,
   each valve follows its bit as soon as it's safe, and a pulse that's over by then is missed.
 - A stage is refused if two rest poses clash, if its clashes leave a limb no way to move, if its tank

@@ -177,10 +177,10 @@ fn find_supports(limbs: [Limb], clashes: [Clash]) -> List<List<LimbId>> {
     if not clash.second.is_out { direct[clash.first.limb].push(clash.second.limb) }
   }
 
-  // allow(slow-guard): The graph is only built once.
   needs = graph.Graph.of_lists(direct)
   var supports = List<List<LimbId>>()
   for id, limb in limbs {
+    // allow(slow-guard): It only checks the limb's own short list of supports.
     is_support = needs.reached(direct[id])
     if is_support[id] {
       fail stuck(limb, "it would have to be out before it could go out")
