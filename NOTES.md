@@ -29,6 +29,9 @@ SPEC.md is a brief, so these were decided without the owner.
   its support's can't land on the same beat.
 - A gesture that's left out for lack of air isn't tried again, so a badly overloaded compressor
   loses somewhat more gestures than it has to.
+- During `--watch`, any signal that would end or suspend the program stops the show, even Ctrl-Z. So
+  does a picture that can't be written, or that isn't taken within 2 s, and the summary then goes to
+  standard error. Without `--watch` nothing moves in real time, so a signal just ends the command.
 - A stroke is never reversed halfway, even by a stop.
 - An idle gesture comes at half to one and a half times its interval, or later if there's no room or
   no spare air. It keeps half a second away from its own limb's scripted moves, but the rest of the

@@ -125,7 +125,10 @@ fn play(stage_file: cli.File, tape_path: cli.File, options: Play) -> u8 {
   var played = Performance.new(band, read_tape(band, tape_path), options.seed)
   stop_frame = options.stop_at.map(time => frames.at(time))
   if options.watch {
-    watch.watch(edit played, stop_frame)
+    watch.watch(edit played, stop_frame) catch e {
+      io.print_error(report.summary(played).trim_end())
+      fail e
+    }
   } else {
     while not played.is_finished() { played.step_or_stop(stop_frame) }
   }

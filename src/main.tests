@@ -1,5 +1,6 @@
 // These tests run the real main on a simulated machine.
 import tasks
+import unix
 import server/scenarios {
   CommandResult, check_all_or_nothing, read_file, read_file_bytes, run_command, start_command,
   write_file,
@@ -165,17 +166,46 @@ test "watching takes as long as the show, and ends with the same summary" with s
   })
 }
 
-test "Ctrl-C sends the limbs home in a safe order before the program ends" with scenarios {
+// Whether the output lists a stop from the middle of the bow, and ends with every limb at rest.
+fn lists_safe_stop(output: Str) -> Bool {
+  (_, some(ending)) = output.cut_text("Stopped at") else return false
+  lines = ending.lines()
+  lines[1].ends_with("hat on") and lines[2].ends_with("head level") and lines[3].contains("at rest")
+}
+
+test "a signal sends the limbs home in a safe order before the program ends" with scenarios {
+  signal: unix.SignalKind = each(:int, :term, :hup, :quit, :tstp, :usr1, :alrm)
   with_band(() => {
     _ = run_command("record bear bow -o tape")
     process = start_command("play bear tape --watch", has_terminal: true)
     _ = tasks.sleep(5s)
-    process.signal(:int)
-    expect process.wait_for_exit(1s) == 130
+    process.signal(signal)
 
-    (_, some(ending)) = process.terminal_output().cut_text("Stopped at") else panic("no stop")
-    lines = ending.lines()
-    expect lines[1].ends_with("hat on") and lines[2].ends_with("head level")
+    // A second one doesn't cut the stop short.
+    _ = tasks.sleep(250ms)
+    process.signal(signal)
+    expect process.wait_for_exit(1s) == 128 + signal.number
+    expect lists_safe_stop(process.terminal_output())
+  })
+}
+
+test "resizing the terminal doesn't stop the show" with scenarios {
+  with_band(() => {
+    _ = run_command("record bear bow -o tape")
+    process = start_command("play bear tape --watch", has_terminal: true)
+    _ = tasks.sleep(5s)
+    process.resize(100, 30)
+    expect process.wait_for_exit(4s) == 0 and not process.terminal_output().contains("Stopped")
+  })
+}
+
+test "a closed output sends the limbs home, and the stop is listed as an error" with scenarios {
+  with_band(() => {
+    _ = run_command("record bear bow -o tape")
+    process = start_command("play bear tape --watch")
+    _ = tasks.sleep(5s)
+    process.close_output()
+    expect process.wait_for_exit(1s) == 3 and lists_safe_stop(process.stderr())
   })
 }
 
