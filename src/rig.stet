@@ -4,7 +4,7 @@
 // A regulator gives the cylinders working pressure while the tank is at least half full. Below
 // that they slow down in proportion, so a busy passage makes every limb sluggish.
 import ./frames
-import ./stage { Clash, LimbId, Pose, Stage }
+import ./stage { Clash, Limb, LimbId, Pose, Stage }
 
 // A stroke is measured in steps. At working pressure, a piston makes this many in a frame.
 pub const full_speed = 1000
@@ -27,18 +27,51 @@ pub type Rig {
   pub readonly tank: Int,
   pub readonly moving: List<LimbId>,
   clashes_of: List<List<Clash>>,
+
+  // For each limb, a timer that's set to its hose's delay and its travel time when its valve
+  // switches, and counts down the frames. It lets rule 1 be stated without trusting `steps_left`.
+  timers: ProofOnly<List<Int>>,
 }
   claim @cylinders.size == @stage.limbs.size and @clashes_of.size == @cylinders.size
   claim every limb, own in @clashes_of { own == clashes_involving(@stage, limb) }
+
+  // A limb is listed as moving, once, for as long as it has steps left.
+  claim every limb in @moving { limb < @cylinders.size and @cylinders[limb].steps_left > 0 }
+  claim every limb, cylinder in @cylinders {
+    if cylinder.steps_left > 0 { @moving.has(limb) }
+  }
+  claim every later in 0..@moving.size {
+    every at in 0..later { @moving[at] != @moving[later] }
+  }
+
+  // No limb arrives before its timer runs out.
+  claim @timers.size == @cylinders.size
+  claim every limb, cylinder in @cylinders {
+    0 <= @timers[limb] <= cylinder.hose_left + cylinder.steps_left.ceil_div(full_speed)
+      and (cylinder.steps_left > 0 or cylinder.hose_left == 0)
+  }
 
   // No two limbs are ever in poses that clash, even partly.
   claim every clash in @stage.clashes {
     is_clear_of(@cylinders, clash.first) or is_clear_of(@cylinders, clash.second)
   }
 
+  // Of two poses that clash, one limb's valve has called for its other pose for at least as long as
+  // the stage says that its hose and its stroke take.
+  claim every clash in @stage.clashes {
+    has_had_time_to_leave(@cylinders, @timers, clash.first)
+      or has_had_time_to_leave(@cylinders, @timers, clash.second)
+  }
+
 // Whether the limb is standing still in its other pose.
 spec fn is_clear_of(cylinders: [Cylinder], pose: Pose) -> Bool {
   cylinders.get(pose.limb) is some(found) and found.valve != pose.is_out and found.steps_left == 0
+}
+
+spec fn has_had_time_to_leave(cylinders: [Cylinder], timers: [Int], pose: Pose) -> Bool {
+  cylinders.get(pose.limb) is some(found)
+    and found.valve != pose.is_out
+    and timers.get(pose.limb) == 0
 }
 
 fn clashes_involving(stage: Stage, limb: LimbId) -> List<Clash> {
@@ -55,6 +88,7 @@ pub fn Rig.new(stage: Stage) -> Rig {
     tank: capacity(stage),
     moving: [],
     clashes_of: List.filled_by(stage.limbs.size, limb => clashes_involving(stage, limb)),
+    timers: proof_only(stage.limbs.map(_ => 0)),
   }
 }
 
@@ -131,16 +165,14 @@ pub fn Rig.switch(edit self, limb: LimbId) -> Bool {
   claim result == is_free(old self, limb)
   claim @cylinders[limb].valve == ((old @cylinders)[limb].valve != result)
 
-  // The limb has its whole stroke ahead of it, and no other limb is touched.
-  claim if result {
-    @cylinders[limb].steps_left == @stage.limbs[limb].travel(@cylinders[limb].valve) * full_speed
-  }
+  // The limb has its whole hose and stroke ahead of it, and no other limb is touched.
+  claim if result { is_setting_off(@cylinders[limb], @stage.limbs[limb]) }
 
   claim every other, was in old @cylinders {
     if other != limb or not result { @cylinders[other] == was }
   }
 
-  claim @stage == old @stage
+  claim @stage == old @stage and @tank == old @tank
 
   if not @may_switch(limb) { return false }
   valve = not @cylinders[limb].valve
@@ -154,28 +186,77 @@ pub fn Rig.switch(edit self, limb: LimbId) -> Bool {
   }
 
   @moving.push(limb)
+  @timers = proof_only(
+    @timers.with_item_at(limb, hardware.hose + if valve { hardware.out } else { hardware.back })
+  )
   true
 }
 
-// Runs for one frame. Adds the limbs that finish a stroke to `arrived`, and returns the air drawn.
+spec fn is_setting_off(cylinder: Cylinder, hardware: Limb) -> Bool {
+  steps = full_speed * if cylinder.valve { hardware.out } else { hardware.back }
+  cylinder.hose_left == hardware.hose
+    and cylinder.steps_left == steps
+    and cylinder.air_per_step == hardware.air * per_milliliter / steps
+}
+
+// Runs for one frame. Sets `arrived` to the limbs that finish a stroke, and returns the air drawn.
 pub fn Rig.advance(edit self, edit arrived: List<LimbId>) -> Int {
   claim @stage == old @stage
 
-  // Time alone switches no valve, and moves no piston backward.
   claim every limb, was in old @cylinders {
-    @cylinders[limb].valve == was.valve and @cylinders[limb].steps_left <= was.steps_left
+    is_a_frame_on(was, @cylinders[limb], (old self).speed())
+  }
+
+  // It lists exactly the limbs that were moving and have no steps left.
+  claim every limb in arrived {
+    limb < @cylinders.size
+      and (old @cylinders)[limb].steps_left > 0
+      and @cylinders[limb].steps_left == 0
+  }
+
+  claim every limb, was in old @cylinders {
+    if was.steps_left > 0 and @cylinders[limb].steps_left == 0 { arrived.has(limb) }
   }
 
   speed = @speed()
-  var drawn = 0, at = 0
-  while at < @moving.size {
-    limb = @moving[at]
+  var drawn = 0
+  arrived.clear()
+  for at, limb in @moving {
+    invariant @cylinders.size == old @cylinders.size
+    invariant every other, was in old @cylinders {
+      if @moving[..at].has(other) {
+        is_a_frame_on(was, @cylinders[other], speed)
+      } else {
+        @cylinders[other] == was
+      }
+    }
+
+    invariant every other in arrived {
+      @moving[..at].has(other) and @cylinders[other].steps_left == 0
+    }
+
+    invariant every other in @moving[..at] {
+      if @cylinders[other].steps_left == 0 { arrived.has(other) }
+    }
+
     drawn += @cylinders[limb].advance(speed)
-    if @cylinders[limb].steps_left == 0 { arrived.push(@moving.swap_remove(at)) } else { at += 1 }
+    if @cylinders[limb].steps_left == 0 { arrived.push(limb) }
   }
 
+  if not arrived.is_empty() { @moving.retain(limb => @cylinders[limb].steps_left > 0) }
   @tank = min(@tank - drawn + refill_per_frame(@stage), capacity(@stage))
+  @timers = proof_only(@timers.map(timer => max(timer - 1, 0)))
   drawn
+}
+
+// Time alone switches no valve. A frame is spent in the hose, if any of that is left, and otherwise
+// the piston makes as many steps as the pressure allows.
+spec fn is_a_frame_on(was: Cylinder, now: Cylinder, speed: Int) -> Bool {
+  now.valve == was.valve
+    and now.air_per_step == was.air_per_step
+    and now.hose_left == max(was.hose_left - 1, 0)
+    and now.steps_left
+      == if was.hose_left > 0 { was.steps_left } else { max(was.steps_left - speed, 0) }
 }
 
 // Returns the air that it drew.
