@@ -3,6 +3,8 @@
 //
 // A regulator gives the cylinders working pressure while the tank is at least half full. Below
 // that they slow down in proportion, so a busy passage makes every limb sluggish.
+part proofs/rig
+
 import ./frames
 import ./stage { Clash, Limb, LimbId, Pose, Stage }
 
@@ -42,6 +44,12 @@ pub type Rig {
   }
   claim every later in 0..@moving.size {
     every at in 0..later { @moving[at] != @moving[later] }
+  }
+
+  // The tank is never overdrawn.
+  claim 0 <= @tank <= capacity(@stage)
+  claim every limb, cylinder in @cylinders {
+    cylinder.air_per_step * full_speed <= @stage.limbs[limb].air * per_milliliter
   }
 
   // No limb arrives before its timer runs out.
@@ -102,8 +110,19 @@ pub fn refill_per_frame(stage: Stage) -> Int {
 }
 
 pub fn Rig.speed(self) -> Speed {
+  claim result == speed_at(@tank, @stage)
+
   working = working_level(@stage)
   if @tank >= working { full_speed } else { full_speed * @tank / working }
+}
+
+pub spec fn speed_at(tank: Int, stage: Stage) -> Int {
+  min(full_speed, 2 * full_speed * tank / (stage.air.tank * per_milliliter))
+}
+
+// The air that the strokes under way have yet to draw.
+pub spec fn air_left(cylinders: [Cylinder]) -> Int {
+  cylinders.sum(cylinder => cylinder.steps_left * cylinder.air_per_step)
 }
 
 // From the moment that its valve switches until it arrives, a limb takes up both of its poses.
@@ -204,8 +223,15 @@ pub fn Rig.advance(edit self, edit arrived: List<LimbId>) -> Int {
   claim @stage == old @stage
 
   claim every limb, was in old @cylinders {
-    is_a_frame_on(was, @cylinders[limb], (old self).speed())
+    is_a_frame_on(was, @cylinders[limb], speed_at(old @tank, @stage))
   }
+
+  // The tank loses just what the pistons draw, and gains what the compressor has room for.
+  claim result == air_left(old @cylinders) - air_left(@cylinders)
+  claim @tank == min(old @tank - result + refill_per_frame(@stage), capacity(@stage))
+  claim 0 <= result <= old @tank
+  claim if speed_at(old @tank, @stage) == 0 { result == 0 }
+  claim never panics
 
   // It lists exactly the limbs that were moving and have no steps left.
   claim every limb in arrived {
@@ -239,7 +265,12 @@ pub fn Rig.advance(edit self, edit arrived: List<LimbId>) -> Int {
       if @cylinders[other].steps_left == 0 { arrived.has(other) }
     }
 
-    drawn += @cylinders[limb].advance(speed)
+    invariant drawn == air_left(old @cylinders) - air_left(@cylinders)
+    invariant 0 <= drawn <= @tank and (speed > 0 or drawn == 0)
+
+    draw = @cylinders[limb].advance(speed)
+    proof tank_covers_a_frame(old @cylinders, @cylinders, @stage, @tank, speed)
+    drawn += draw
     if @cylinders[limb].steps_left == 0 { arrived.push(limb) }
   }
 

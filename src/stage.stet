@@ -43,6 +43,7 @@ pub type Stage {
   // For each limb, its supports and theirs in turn, with each one before those that support it.
   pub readonly supports: List<List<LimbId>>,
 } where supports.size == limbs.size and every clash in clashes { is_sound(clash, supports) }
+  claim 2 * @limbs.sum(limb => Int(limb.air)) <= @air.tank
 
 // A limb always has more supports than any of its supports has, so they can't form a circle.
 fn is_sound(clash: Clash, supports: [List<LimbId>]) -> Bool {
