@@ -36,6 +36,8 @@ pub fn Idler.new(stage: Stage, seed: Int) -> Idler {
 
 // Sets the idle limbs' bits for the frame that the player is about to play.
 pub fn Idler.act(edit self, preview: Preview, edit run: Player) {
+  proved require run.frame < run.length
+
   now = run.frame
   if not @fidgets.is_empty() {
     @fidgets.retain(fidget => fidget.trip.home > now)

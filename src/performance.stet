@@ -2,6 +2,7 @@
 import ./idle { Idler }
 import ./player { Player, Trip }
 import ./preview { Preview }
+import ./rig
 import ./stage { Stage }
 import ./tape { Tape }
 
@@ -21,9 +22,27 @@ pub fn Performance.is_finished(self) -> Bool { @run.is_finished() }
 
 pub fn Performance.stop(edit self) { @run.stop() }
 
+// Rule 4. Whatever state a show is in, a stop comes to an end, with every limb standing at rest.
+pub fn a_stop_gets_every_limb_home(edit show: Performance) {
+  claim terminates
+  claim every cylinder in show.run.rig.cylinders { not cylinder.valve and cylinder.steps_left == 0 }
+
+  show.stop()
+  while not show.is_finished() {
+    invariant show.run.stopped_at is not none
+    decreases (
+      rig.open_valves(show.run.rig.cylinders),
+      rig.work_left(show.run.rig.cylinders),
+      rig.capacity(show.run.rig.stage) - show.run.rig.tank,
+    )
+
+    show.step()
+  }
+}
+
 // Plays one frame.
 pub fn Performance.step(edit self) {
-  if @run.stopped_at is not none {
+  if @run.frame >= @run.length {
     _ = @run.step()
     return
   }

@@ -2,7 +2,7 @@
 //
 // Each valve follows its bit as soon as the interlock allows. So a tape that doesn't suit the stage
 // has moves that are held back or missed, but it can't cause a collision or build up a backlog.
-import ./rig { Rig }
+import ./rig { Rig, is_free, open_valves, work_left }
 import ./stage { LimbId, Stage }
 import ./tape { Cue, Pulse, Tape }
 
@@ -17,13 +17,24 @@ pub type Player {
   pub readonly held_at: List<Size> = [],  // The frame of each cue that had to wait.
   pub readonly lowest_tank: Int,
   pub readonly stopped_at: Size? = none,
-  length: Size,
+  pub readonly length: Size,
   cues: List<Cue>,
   next_cue: Size = 0,
   bits: List<Bool>,
   waiting: List<LimbId> = [],  // The valves that may not match their bits yet.
   arrived: List<LimbId> = [],  // Scratch space.
 }
+  claim @bits.size == @rig.cylinders.size and @trips.size == @bits.size
+  claim @next_cue <= @cues.size and every cue in @cues { cue.limb < @bits.size }
+  claim every limb in @waiting { limb < @bits.size }
+  claim every limb, cylinder in @rig.cylinders {
+    (cylinder.valve == @bits[limb] or @waiting.has(limb))
+      and (if cylinder.valve or cylinder.steps_left > 0 { @trips[limb].size > 0 })
+  }
+
+  // Once the tape has run out or been stopped, nothing calls for a limb to be out.
+  claim @stopped_at is none or @length <= @frame
+  claim @frame < @length or every bit in @bits { not bit }
 
 pub fn Player.new(stage: Stage, tape: Tape) -> Player {
   require tape.tracks.size == stage.limbs.size
@@ -38,28 +49,42 @@ pub fn Player.new(stage: Stage, tape: Tape) -> Player {
   }
 }
 
-pub fn Player.is_finished(self) -> Bool {
-  @frame >= @length and @waiting.is_empty() and @rig.moving.is_empty()
-}
+pub fn Player.is_finished(self) -> Bool { @frame >= @length and @rig.is_at_rest() }
 
 // Drops the rest of the tape, and sets every bit to 0. Strokes that have begun are finished, and
 // the interlock then lets the limbs go home in a safe order, with each support last.
 pub fn Player.stop(edit self) {
+  claim @stopped_at is not none and @rig == old @rig
+
   if @stopped_at is not none { return }
+  @clear_bits()
   @stopped_at = @frame
   @length = min(@length, @frame)
-  @cues.truncate(@next_cue)
-  @bits.fill(false)
-  @waiting.clear()
-  for limb, cylinder in @rig.cylinders {
-    if cylinder.valve { @waiting.push(limb) }
+}
+
+fn Player.clear_bits(edit self) {
+  claim every bit in @bits { not bit }
+
+  for limb in 0..@bits.size {
+    if @bits[limb] { @set_bit(limb, false) }
   }
 }
 
 // Plays one frame, and returns the air that it drew.
 pub fn Player.step(edit self) -> Int {
+  claim never panics except [clock_is_full]
+  claim @frame == old @frame + 1 and @length == old @length and @stopped_at == old @stopped_at
+  claim @rig.stage == old @rig.stage
+
+  // After the end of the tape or a stop, no valve opens, and each frame is nearer to rest.
+  claim if old @frame >= @length {
+    every limb, was in old @rig.cylinders { was.valve or not @rig.cylinders[limb].valve }
+  }
+
+  claim if old @frame >= @length and not (old @rig).is_at_rest() { is_nearer_rest(old @rig, @rig) }
+
   first_cue = @next_cue
-  while @cues.get(@next_cue) is some(cue) and cue.frame == @frame {
+  while @frame < @length and @cues.get(@next_cue) is some(cue) and cue.frame == @frame {
     @set_bit(cue.limb, cue.bit)
     @next_cue += 1
   }
@@ -69,10 +94,29 @@ pub fn Player.step(edit self) -> Int {
     if @rig.cylinders[cue.limb].valve != cue.bit { @held_at.push(@frame) }
   }
 
+  proof if (old @rig).moving.is_empty() and not (old @rig).is_at_rest() {
+    rig.some_limb_may_go_home(old @rig)
+  }
+
+  if @frame + 1 == @length { @clear_bits() }
+  @advance()
+}
+
+// A valve has closed, or else a stroke has got further, or else the tank has filled.
+pub spec fn is_nearer_rest(was: Rig, now: Rig) -> Bool {
+  open_valves(now.cylinders) < open_valves(was.cylinders)
+    or (open_valves(now.cylinders) == open_valves(was.cylinders)
+      and (work_left(now.cylinders) < work_left(was.cylinders)
+        or (work_left(now.cylinders) == work_left(was.cylinders) and now.tank > was.tank)))
+}
+
+fn Player.advance(edit self) -> Int {
+  proved require @frame + 1 < @length or every bit in @bits { not bit }
+
   drawn = @rig.advance(edit @arrived)
   @lowest_tank = min(@lowest_tank, @rig.tank)
-  @frame += 1
-  while @arrived.pop() is some(limb) {
+  @frame = Size.of(@frame + 1) else clock_is_full()
+  for limb in @arrived {
     edit trip = last_trip(edit @trips[limb])
     if @rig.cylinders[limb].valve { trip.land = @frame } else { trip.home = @frame }
   }
@@ -80,15 +124,52 @@ pub fn Player.step(edit self) -> Int {
   drawn
 }
 
+fn clock_is_full() -> never { panic("the show has lasted 20 million years") }
+
 pub fn Player.set_bit(edit self, limb: LimbId, bit: Bool) {
+  proved require not bit or @frame < @length
+
   @bits[limb] = bit
   _ = @waiting.push_unique(limb)
 }
 
 // Whichever valve has waited longest goes first.
 fn Player.switch_valves(edit self) {
+  claim @rig.stage == old @rig.stage and @rig.tank == old @rig.tank
+  claim every limb, was in old @rig.cylinders {
+    @rig.cylinders[limb] == was or @rig.cylinders[limb].valve == @bits[limb]
+  }
+
+  claim if every bit in @bits { not bit } {
+    open_valves(@rig.cylinders) < open_valves(old @rig.cylinders)
+      or (@rig == old @rig
+        and every limb, was in @rig.cylinders { not (was.valve and is_free(@rig, limb)) })
+  }
+
   var kept = 0
   for at in 0..@waiting.size {
+    invariant 0 <= kept <= at
+      and @waiting.size == old @waiting.size
+      and @waiting[at..] == (old @waiting)[at..]
+    invariant @rig.stage == old @rig.stage
+      and @rig.tank == old @rig.tank
+      and @trips.size == @bits.size
+    invariant every limb in @waiting { limb < @bits.size }
+    invariant every limb, cylinder in @rig.cylinders {
+      (cylinder.valve == @bits[limb]
+          or @waiting[..kept].has(limb)
+          or (old @waiting)[at..].has(limb))
+        and (if cylinder.valve or cylinder.steps_left > 0 { @trips[limb].size > 0 })
+        and (cylinder == (old @rig.cylinders)[limb] or cylinder.valve == @bits[limb])
+    }
+
+    invariant if every bit in @bits { not bit } {
+      open_valves(@rig.cylinders) < open_valves(old @rig.cylinders)
+        or (@rig == old @rig and every limb in (old @waiting)[..at] {
+          not (@rig.cylinders[limb].valve and is_free(@rig, limb))
+        })
+    }
+
     limb = @waiting[at]
     if @rig.cylinders[limb].valve == @bits[limb] { continue }
     if not @rig.switch(limb) {

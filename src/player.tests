@@ -70,3 +70,16 @@ test "a stop at any frame gets every limb home safely, and starts nothing new" (
     }))
   }
 }
+
+test "a stop finishes even if the tank is all but empty" {
+  stage = bear("tank 600ml compressor 1ml/s")
+  pulses = List.filled_by(2000, at => Pulse { open: 10 * at, close: 10 * at + 9 })
+  held: List<Pulse> = [Pulse { open: 0, close: 19_999 }]
+  var player = Player.new(stage, Tape { length: 20_000, tracks: [[], held, pulses] })
+  for _ in 0..15_000 { _ = player.step() }
+  expect player.rig.speed() < 10 and not player.rig.is_at_rest()
+
+  player.stop()
+  while not player.is_finished() { _ = player.step() }
+  expect model.play_unguarded(stage, tape_of(player.trips, 0)) == player.trips
+}

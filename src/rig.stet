@@ -88,7 +88,7 @@ fn clashes_involving(stage: Stage, limb: LimbId) -> List<Clash> {
 
 // Every limb starts at rest, and the tank starts full.
 pub fn Rig.new(stage: Stage) -> Rig {
-  claim result.stage == stage
+  claim result.stage == stage and result.is_at_rest()
 
   Rig {
     stage,
@@ -125,6 +125,19 @@ pub spec fn air_left(cylinders: [Cylinder]) -> Int {
   cylinders.sum(cylinder => cylinder.steps_left * cylinder.air_per_step)
 }
 
+pub fn Rig.is_at_rest(self) -> Bool {
+  @cylinders.all(cylinder => not cylinder.valve and cylinder.steps_left == 0)
+}
+
+// The frames of hose and the steps that the strokes under way have left.
+pub spec fn work_left(cylinders: [Cylinder]) -> Int {
+  cylinders.sum(cylinder => cylinder.hose_left + cylinder.steps_left)
+}
+
+pub spec fn open_valves(cylinders: [Cylinder]) -> Int {
+  cylinders.count(cylinder => cylinder.valve)
+}
+
 // From the moment that its valve switches until it arrives, a limb takes up both of its poses.
 fn Rig.takes_up(self, pose: Pose) -> Bool {
   cylinder = @cylinders[pose.limb]
@@ -140,7 +153,7 @@ pub fn Rig.may_switch(self, limb: LimbId) -> Bool {
   })
 }
 
-spec fn is_free(rig: Rig, limb: Int) -> Bool {
+pub spec fn is_free(rig: Rig, limb: Int) -> Bool {
   cylinder = rig.cylinders.get(limb) else return false
   cylinder.steps_left == 0 and every clash in rig.stage.clashes {
     (if clash.first.limb == limb { is_clear_of(rig.cylinders, clash.second) })
@@ -181,6 +194,7 @@ spec fn most_supported(rig: Rig, count: Int) -> Int {
 
 // Switches a limb's valve, unless the interlock forbids it, and returns whether it did.
 pub fn Rig.switch(edit self, limb: LimbId) -> Bool {
+  require limb < @cylinders.size
   claim result == is_free(old self, limb)
   claim @cylinders[limb].valve == ((old @cylinders)[limb].valve != result)
 
@@ -192,6 +206,9 @@ pub fn Rig.switch(edit self, limb: LimbId) -> Bool {
   }
 
   claim @stage == old @stage and @tank == old @tank
+  claim if not result { self == old self }
+  claim open_valves(@cylinders)
+    == open_valves(old @cylinders) + Int(@cylinders[limb].valve) - Int((old @cylinders)[limb].valve)
 
   if not @may_switch(limb) { return false }
   valve = not @cylinders[limb].valve
@@ -230,8 +247,14 @@ pub fn Rig.advance(edit self, edit arrived: List<LimbId>) -> Int {
   claim result == air_left(old @cylinders) - air_left(@cylinders)
   claim @tank == min(old @tank - result + refill_per_frame(@stage), capacity(@stage))
   claim 0 <= result <= old @tank
-  claim if speed_at(old @tank, @stage) == 0 { result == 0 }
   claim never panics
+
+  // A stroke can't stall. If there's too little pressure to move it, the tank fills.
+  claim open_valves(@cylinders) == open_valves(old @cylinders)
+  claim work_left(@cylinders) <= work_left(old @cylinders)
+  claim (old @moving).is_empty()
+    or work_left(@cylinders) < work_left(old @cylinders)
+    or @tank > old @tank
 
   // It lists exactly the limbs that were moving and have no steps left.
   claim every limb in arrived {
@@ -267,6 +290,8 @@ pub fn Rig.advance(edit self, edit arrived: List<LimbId>) -> Int {
 
     invariant drawn == air_left(old @cylinders) - air_left(@cylinders)
     invariant 0 <= drawn <= @tank and (speed > 0 or drawn == 0)
+    invariant open_valves(@cylinders) == open_valves(old @cylinders)
+    invariant work_left(@cylinders) + (if speed > 0 { at } else { 0 }) <= work_left(old @cylinders)
 
     draw = @cylinders[limb].advance(speed)
     proof tank_covers_a_frame(old @cylinders, @cylinders, @stage, @tank, speed)

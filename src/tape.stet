@@ -23,6 +23,8 @@ pub data Cue { frame: Size, limb: LimbId, bit: Bool }
 
 // Returns every change on the tape, in order of time.
 pub fn Tape.cues(self) -> List<Cue> {
+  claim every cue in result { cue.limb < @tracks.size }
+
   var cues = List<Cue>()
   for limb, track in @tracks {
     for pulse in track {

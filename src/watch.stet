@@ -19,8 +19,8 @@ const stop_signals: List<unix.SignalKind> =
 // A signal, such as Ctrl-C, stops the show in a safe order, and the program then ends by it. So
 // does a picture that can't be written, and this then fails.
 pub fn watch(edit show: Performance, stop_frame: Int?) fails io.Error {
-  // Even when it fails, it has played the show or its stop to the end.
-  claim show.is_finished()
+  // Even when it fails, it has played the show or its stop to the end, and every limb is home.
+  claim show.is_finished() and show.run.rig.is_at_rest()
 
   var screen = Screen.new(show), received: unix.SignalKind? = none, lost: io.Error? = none
   start = Clock.monotonic()
