@@ -115,7 +115,9 @@ fn Schedule.support_for_changes(self, support: LimbId, mover: LimbId) -> Change 
   while kept > 0 and own[kept - 1].trip.home > open {
     kept -= 1
     land = min(land, own[kept].trip.land)
-    if own[kept].trip.close > close { (close, holder) = (own[kept].trip.close, own[kept].holder) }
+
+    // In a tie the earlier holder stays, since `close` may have come from a trip of its own.
+    if own[kept].trip.close >= close { (close, holder) = (own[kept].trip.close, own[kept].holder) }
   }
 
   // If the support were out already, its own gesture wouldn't land on its beat.

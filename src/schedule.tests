@@ -1,5 +1,6 @@
 import random
 import ./model
+import ./reasons
 import ./samples { arm, bear, hat, head }
 
 // Books each limb's gesture at its beat and release on the bear.
@@ -64,6 +65,19 @@ test "a support's rivals block the gesture too, and a refusal leaves no trace" {
   expect booked([(hat, 100, 100), (arm, 152, 152)]).0[1] == :refused(:blocked(hat))
 }
 
+test "a short gesture that shares a long one's supports isn't blamed for them" {
+  stage = bear(more: """
+    limb plume flat raised out 100ms back 100ms hose 0ms air 100ml
+    clash plume raised hat on
+    """)
+  forecast = Forecast.new()
+  var schedule = Schedule.new(stage, forecast)
+  _ = schedule.book(Gesture { limb: hat, beat: 100, release: 400, line: 1 })
+  expect schedule.book(Gesture { limb: 3, beat: 150, release: 150, line: 2 }) == :booked(140)
+  expect schedule.book(Gesture { limb: arm, beat: 350, release: 350, line: 3 })
+    == :refused(:blocked(hat))
+}
+
 test "with air to spare, every booked gesture lands on its beat with no interlock" (seed: u32) {
   var rng = random.new(seed)
   stage = samples.random_stage(edit rng, samples.endless)
@@ -75,25 +89,41 @@ test "with air to spare, every booked gesture lands on its beat with no interloc
   trips = model.play_unguarded(stage, player.tape_of(schedule.trips(), script.length))
   expect trips == schedule.trips()
 
-  var last_release = List.filled(stage.limbs.size, -1000)
   for at, gesture in script.gestures {
-    limb = stage.limbs[gesture.limb]
-    short_by = limb.back + limb.out + 2 * limb.hose - (gesture.beat - last_release[gesture.limb])
-    expect (slots[at] == :refused(:too_quick(short_by))) == (short_by > 0)
-    match slots[at] {
-      :booked(open) => {
-        expect trips[gesture.limb].any(trip => {
-          trip.open == open and trip.land == gesture.beat and trip.close >= gesture.release
-        })
+    expect slots[at] is not :refused(:short_of_air)
+    if slots[at] is :booked(open) {
+      expect trips[gesture.limb].any(trip => {
+        trip.open == open and trip.land == gesture.beat and trip.close >= gesture.release
+      })
+    }
+  }
 
-        last_release[gesture.limb] = gesture.release
+  reasons.expect_true_reasons(stage, script.gestures, slots)
+}
+
+// Generated scripts seldom have a gesture that only just fits, or only just doesn't.
+test "three gestures are refused just when they have to be, at every spacing" {
+  stage = stage.parse("""
+    air {samples.endless}
+    limb a in out out 20ms back 10ms hose 0ms air 1ml
+    limb b in out out 10ms back 20ms hose 0ms air 1ml
+    limb c in out out 10ms back 10ms hose 10ms air 1ml
+    limb d in out out 10ms back 10ms hose 0ms air 1ml
+    clash a out b in
+    clash b out c in
+    clash {each("a", "b", "c")} out d out
+    """)
+  forecast = Forecast.new()
+  limbs = [each(0..4), each(0..4), each(0..4)]
+  for first_gap in 0..13 {
+    for second_gap in 0..13 {
+      var schedule = Schedule.new(stage, forecast), gestures = List<Gesture>(), slots = List<Slot>()
+      for at, beat in [10, 10 + first_gap, 10 + first_gap + second_gap] {
+        gestures.push(Gesture { limb: limbs[at], beat, release: beat + at % 2, line: at })
+        slots.push(schedule.book(gestures[at]))
       }
-      :refused(:too_quick(_)) => expect short_by > 0
-      :refused(:short_of_air) => expect false
-      :refused(:blocked(by)) => {
-        expect by != gesture.limb and stage.clashes.any(clash => clash.involves(gesture.limb))
-        expect trips[by].any(trip => trip.land <= gesture.beat < trip.home + 300)
-      }
+
+      reasons.expect_true_reasons(stage, gestures, slots)
     }
   }
 }

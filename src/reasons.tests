@@ -1,0 +1,62 @@
+// A plain model of when a gesture can't be played, even at working pressure. It compares gestures in
+// pairs, keeps no bookings, and calls none of the program's code.
+import ./schedule { Slot }
+import ./script { Gesture }
+import ./stage { LimbId, Stage }
+
+// A gesture can't do without this limb being away from rest from `open` to `home`, and fully out by
+// `land`.
+data Need { limb: LimbId, open: Int, land: Int, home: Int }
+
+// The limb's own need comes first, and then those of its supports and theirs.
+fn needs(stage: Stage, limb: LimbId, land: Int, close: Int) -> List<Need> {
+  hardware = stage.limbs[limb]
+  open = land - hardware.out - hardware.hose
+  home = close + hardware.hose + hardware.back
+  var found: List<Need> = [Need { limb, open, land, home }]
+  for clash in stage.clashes {
+    if clash.first.limb == limb and not clash.second.is_out {
+      found.append(needs(stage, clash.second.limb, open, home))
+    }
+  }
+
+  found
+}
+
+fn would_collide(stage: Stage, a: Need, b: Need) -> Bool {
+  a.open < b.home and b.open < a.home and stage.clashes.any(clash => {
+    pair = (clash.first.limb, clash.second.limb)
+    clash.second.is_out and (pair == (a.limb, b.limb) or pair == (b.limb, a.limb))
+  })
+}
+
+// Whether a need keeps a gesture's own limb from making the stroke that lands on its beat.
+fn spoils(need: Need, own: Need) -> Bool {
+  need.limb == own.limb and need.land < own.land and own.open < need.home
+}
+
+fn is_in_the_way(stage: Stage, earlier: [Need], later: [Need]) -> Bool {
+  earlier.any(a => later.any(b => would_collide(stage, a, b)))
+    or earlier.any(need => spoils(need, later[0]))
+    or later.any(need => spoils(need, earlier[0]))
+}
+
+// Expects a gesture to be called too quick or blocked exactly when one that's played makes it so,
+// with the right shortfall or the right limb.
+pub fn expect_true_reasons(stage: Stage, gestures: [Gesture], slots: [Slot]) {
+  var played = List<List<Need>>()
+  for at, gesture in gestures {
+    own = needs(stage, gesture.limb, gesture.beat, gesture.release)
+    last = played.last_where(earlier => earlier[0].limb == gesture.limb)
+    culprits = played.filter(earlier => is_in_the_way(stage, earlier, own))
+    if last is some(earlier) and earlier[0].home > own[0].open {
+      expect slots[at] == :refused(:too_quick(earlier[0].home - own[0].open))
+    } else if not culprits.is_empty() {
+      expect culprits.any(earlier => slots[at] == :refused(:blocked(earlier[0].limb)))
+    } else {
+      expect slots[at] is :booked(_) | :refused(:short_of_air)
+    }
+
+    if slots[at] is :booked(_) { played.push(own) }
+  }
+}
