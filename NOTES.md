@@ -27,6 +27,8 @@ SPEC.md is a brief, so these were decided without the owner.
 - A support stays out between gestures if it has no time to go home, and its own gesture may be held
   longer than the script says. It's never brought out early for its own gesture, so a gesture and
   its support's can't land on the same beat.
+- A gesture is only called too quick or blocked because of one that's on the tape, and only if it
+  wouldn't fit at working pressure. If it's both, it's called too quick.
 - A gesture that's left out for lack of air isn't tried again, so a badly overloaded compressor
   loses somewhat more gestures than it has to.
 - During `--watch`, any signal that would end or suspend the program stops the show, even Ctrl-Z. So

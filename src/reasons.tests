@@ -1,5 +1,5 @@
-// A plain model of when a gesture can't be played, even at working pressure. It compares gestures in
-// pairs, keeps no bookings, and calls none of the program's code.
+// A plain model of when a gesture can't be played, even at working pressure. It compares gestures
+// in pairs, keeps no bookings, and calls none of the program's code.
 import ./schedule { Slot }
 import ./script { Gesture }
 import ./stage { LimbId, Stage }

@@ -22,9 +22,11 @@ pub data Recording { tape: Tape, slots: List<Slot> }
 pub data TooLong {}
 
 pub fn record(stage: Stage, script: Script) -> Recording {
-  var forecast = Forecast.new(), slots = List<Slot>(), rehearsals = 0
+  var forecast = Forecast.new(), rehearsals = 0
+  var is_starved = List.filled(script.gestures.size, false)
   loop {
-    var run = Player.new(stage, plan(stage, script, forecast, edit slots))
+    Recording { tape, slots } = plan(stage, script, forecast, edit is_starved)
+    var run = Player.new(stage, tape)
     forecast = Forecast.new()
     while not run.is_finished() {
       if run.frame == frames.max_show { fail TooLong {} }
@@ -40,28 +42,31 @@ pub fn record(stage: Stage, script: Script) -> Recording {
 
     rehearsals += 1
     if rehearsals % patience == 0 {
-      for at in missed { slots[at] = :refused(:short_of_air) }
+      for at in missed { is_starved[at] = true }
     }
   }
 }
 
-// A gesture that was refused stays refused, or the air that it saved would let it back in, and the
-// rehearsals would go round in circles.
-fn plan(stage: Stage, script: Script, forecast: Forecast, edit slots: List<Slot>) -> Tape {
-  var schedule = Schedule.new(stage, forecast)
-  if slots.is_empty() {
-    for gesture in script.gestures { slots.push(schedule.book(gesture)) }
-  } else {
-    for at, gesture in script.gestures {
-      if slots[at] is :refused(_) { continue }
-      slots[at] = match schedule.book(gesture) {
-        :booked(open) => :booked(open)
-        :refused(_) => :refused(:short_of_air)
-      }
+// A gesture that's been short of air once stays out, or the air that it saved would let it back in,
+// and the rehearsals would go round in circles. Whether one is too quick or blocked is decided anew
+// each time, at working pressure, since the gesture that was in its way may have been dropped.
+fn plan(stage: Stage, script: Script, forecast: Forecast, edit is_starved: [Bool]) -> Recording {
+  working_pressure = Forecast.new()
+  var ideal = Schedule.new(stage, working_pressure), real = Schedule.new(stage, forecast)
+  var slots = List<Slot>()
+  for at, gesture in script.gestures {
+    if ideal.refusal(gesture) is some(refusal) {
+      slots.push(:refused(refusal))
+    } else if not is_starved[at] and real.book(gesture) is :booked(open) {
+      _ = ideal.book(gesture)
+      slots.push(:booked(open))
+    } else {
+      is_starved[at] = true
+      slots.push(:refused(:short_of_air))
     }
   }
 
-  player.tape_of(schedule.trips(), script.length)
+  Recording { tape: player.tape_of(real.trips(), script.length), slots }
 }
 
 // Returns the positions of the gestures that were booked, and didn't land on their beats.

@@ -1,5 +1,6 @@
 import random
 import ./model
+import ./reasons
 import ./samples { arm, bear }
 
 // The arm uses 200 ml for each hit, and has a hit every 600 ms, at beats 100, 160 and so on.
@@ -33,6 +34,16 @@ test "hits that the compressor can't keep up with are refused, and the rest are 
   expect 45 <= trips.size <= 65
 }
 
+test "a gesture isn't called too quick after one that was dropped for lack of air" {
+  stage = bear("tank 1000ml compressor 200ml/s")
+  gestures = script.parse(stage, "part a 3/beat\narm xx.\nplay 100bpm a*20").gestures
+  slots = record(stage, Script { length: 1400, gestures }).slots
+  expect slots.has(:refused(:short_of_air)) and slots.has(:refused(:too_quick(16)))
+  for at in 1..slots.size {
+    if slots[at] is :refused(:too_quick(_)) { expect slots[at - 1] is :booked(_) }
+  }
+}
+
 test "a show whose limbs wouldn't be home within a day is refused" {
   set_time_limit(120s)
   last = Gesture { limb: arm, beat: frames.max_show, release: frames.max_show, line: 1 }
@@ -55,4 +66,6 @@ test "on any stage, a tape is safe with no interlock, and what's booked lands on
     expect trips[gesture.limb][trip].close >= gesture.release
     expect credited.add((gesture.limb, trip))
   }
+
+  reasons.expect_true_reasons(stage, script.gestures, recording.slots)
 }

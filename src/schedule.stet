@@ -50,6 +50,12 @@ pub fn Schedule.trips(self) -> List<List<Trip>> {
   @bookings.map(own => own.map(booking => booking.trip))
 }
 
+// Returns why `book` would refuse a gesture, if it would.
+pub fn Schedule.refusal(edit self, gesture: Gesture) -> Refusal? {
+  _ = @propose(gesture) catch refusal { return refusal }
+  none
+}
+
 // Books a gesture whose beat is no earlier than any before it. A refusal changes no booking.
 pub fn Schedule.book(edit self, gesture: Gesture) -> Slot {
   trip = @propose(gesture) catch refusal { return :refused(refusal) }
