@@ -1,7 +1,7 @@
 // A plain model of when a gesture can't be played, even at working pressure. It compares gestures
 // in pairs, keeps no bookings, and calls none of the program's code.
 import ./schedule { Slot }
-import ./script { Gesture }
+import ./script { Gesture, Script }
 import ./stage { LimbId, Stage }
 
 // A gesture can't do without this limb being away from rest from `open` to `home`, and fully out by
@@ -58,5 +58,30 @@ pub fn expect_true_reasons(stage: Stage, gestures: [Gesture], slots: [Slot]) {
     }
 
     if slots[at] is :booked(_) { played.push(own) }
+  }
+}
+
+// Expects a gesture to be called short of air only where the script would take the tank below half.
+// Each trip that the script calls for is taken to draw all of its air as it sets off.
+pub fn expect_true_shortages(stage: Stage, script: Script, slots: [Slot]) {
+  var demand = List.filled(script.length, 0)  // In hundredths of a milliliter, like the tank.
+  for at, gesture in script.gestures {
+    if slots[at] is not :booked(_) | :refused(:short_of_air) { continue }
+    for need in needs(stage, gesture.limb, gesture.beat, gesture.release) {
+      demand[need.open] += 200 * stage.limbs[need.limb].air
+    }
+  }
+
+  full = 100 * stage.air.tank
+  var tank = full, is_low = List<Bool>()
+  for drawn in demand {
+    is_low.push(2 * (tank - drawn) < full)
+    tank = min(full, tank - drawn + stage.air.compressor)
+  }
+
+  for at, gesture in script.gestures {
+    if slots[at] is not :refused(:short_of_air) { continue }
+    own = needs(stage, gesture.limb, gesture.beat, gesture.release)
+    expect own.any(need => is_low[need.open..gesture.beat].has(true))
   }
 }

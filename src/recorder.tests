@@ -31,7 +31,30 @@ test "hits that the compressor can't keep up with are refused, and the rest are 
   expect recording.slots.all(slot => slot is :booked(_) | :refused(:short_of_air))
 
   // In a minute there's air for 60 hits, and a few more from the tank.
-  expect 45 <= trips.size <= 65
+  expect trips.size == 54
+}
+
+test "a hit is dropped only if the compressor can't keep up, and then no more than an even share" {
+  compressor = each(25, 50, 100, 150, 200, 250, 300, 333, 334)
+  tank = each(1000, 2000)
+  played = drum("tank {tank}ml compressor {compressor}ml/s", 100).1.size
+
+  // It does at least as well as playing every nth hit, for the least n that the air allows.
+  nth = 200_000.ceil_div(600 * compressor)
+  expect played >= 100 / nth
+
+  // The upper half of the tank can be spent at working pressure, and there's no more than all of
+  // it.
+  if 100 * 200 <= tank / 2 + 59 * compressor { expect played == 100 }
+  expect played * 200 <= tank + 61 * compressor
+}
+
+test "once the tank has filled again, an overload has no effect on what follows" {
+  stage = bear("tank 1000ml compressor 200ml/s")
+  text = "part a 1/beat\narm x\nplay 100bpm a*100\npause 5s\nplay 100bpm a*8"
+  slots = record(stage, script.parse(stage, text)).slots
+  expect slots[100..].map(slot => if slot is :booked(open) { open - 6500 } else { -1 })
+    == drum("tank 1000ml compressor 200ml/s", 8).1.map(trip => trip.open)
 }
 
 test "a gesture isn't called too quick after one that was dropped for lack of air" {
@@ -68,4 +91,5 @@ test "on any stage, a tape is safe with no interlock, and what's booked lands on
   }
 
   reasons.expect_true_reasons(stage, script.gestures, recording.slots)
+  reasons.expect_true_shortages(stage, script, recording.slots)
 }
