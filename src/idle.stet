@@ -1,10 +1,11 @@
 // Fills quiet moments with the stage's habits, such as blinks and glances.
 import random
 import ./frames
-import ./player { Player, Trip }
+import ./player { Player }
 import ./preview { Preview }
 import ./rig
 import ./stage { Habit, LimbId, Pose, Stage }
+import ./trip_log { Trip }
 
 // A limb stays still for this long on either side of a scripted move, so that the move stands out.
 const stillness = frames.per_second / 2
@@ -36,8 +37,6 @@ pub fn Idler.new(stage: Stage, seed: Int) -> Idler {
 
 // Sets the idle limbs' bits for the frame that the player is about to play.
 pub fn Idler.act(edit self, preview: Preview, edit run: Player) {
-  proved require run.frame < run.length
-
   now = run.frame
   if not @fidgets.is_empty() {
     @fidgets.retain(fidget => fidget.trip.home > now)

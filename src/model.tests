@@ -1,8 +1,8 @@
 // A slow, plain model of the machinery, with no interlock: every valve does what its bit says. It
 // shows what a tape would do to a real band, and calls none of the program's code.
-import ./player { Trip }
 import ./stage { Pose, Stage }
 import ./tape { Tape }
+import ./trip_log { Trip }
 
 // A piston's position is counted in steps from the start of its latest stroke.
 data Piston { bit: Bool = false, switched_at: Int = 0, position: Int = 0, stroke: Int = 0 }

@@ -1,10 +1,11 @@
 // A tape as an audience sees it, with idle gestures in the quiet moments.
 import ./idle { Idler }
-import ./player { Player, Trip }
+import ./player { Player }
 import ./preview { Preview }
 import ./rig
 import ./stage { Stage }
 import ./tape { Tape }
+import ./trip_log { Trip }
 
 pub type Performance { pub readonly run: Player, preview: Preview, idler: Idler }
 

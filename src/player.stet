@@ -5,10 +5,7 @@
 import ./rig { Rig, is_free, open_valves, work_left }
 import ./stage { LimbId, Stage }
 import ./tape { Cue, Pulse, Tape }
-
-// One round trip of a limb: its valve opens, it lands in its out pose, its valve closes, and it's
-// home again. In a log, a time is 0 until it has happened.
-pub data Trip { open: Size, land: Size = 0, close: Size = 0, home: Size = 0 }
+import ./trip_log { Trip, is_log_of, keeps_past, phase_in, phase_of }
 
 pub type Player {
   pub readonly rig: Rig,
@@ -23,24 +20,30 @@ pub type Player {
   bits: List<Bool>,
   waiting: List<LimbId> = [],  // The valves that may not match their bits yet.
   arrived: List<LimbId> = [],  // Scratch space.
+
+  // The rig in the latest frame, once its valves had switched and before its pistons moved.
+  pub readonly switched: ProofOnly<Rig>,
 }
   claim @bits.size == @rig.cylinders.size and @trips.size == @bits.size
   claim @next_cue <= @cues.size and every cue in @cues { cue.limb < @bits.size }
   claim every limb in @waiting { limb < @bits.size }
   claim every limb, cylinder in @rig.cylinders {
-    (cylinder.valve == @bits[limb] or @waiting.has(limb))
-      and (if cylinder.valve or cylinder.steps_left > 0 { @trips[limb].size > 0 })
+    cylinder.valve == @bits[limb] or @waiting.has(limb)
   }
-
-  // Once the tape has run out or been stopped, nothing calls for a limb to be out.
   claim @stopped_at is none or @length <= @frame
-  claim @frame < @length or every bit in @bits { not bit }
+
+  // Each log is up to date with its cylinder.
+  claim every limb, cylinder in @rig.cylinders {
+    is_log_of(@trips[limb], phase_of(cylinder), @frame)
+  }
 
 pub fn Player.new(stage: Stage, tape: Tape) -> Player {
   require tape.tracks.size == stage.limbs.size
 
+  machinery = Rig.new(stage)
   Player {
-    rig: Rig.new(stage),
+    switched: proof_only(machinery),
+    rig: machinery,
     trips: List.filled_by(stage.limbs.size, _ => List<Trip>()),
     lowest_tank: rig.capacity(stage),
     length: tape.length,
@@ -51,15 +54,21 @@ pub fn Player.new(stage: Stage, tape: Tape) -> Player {
 
 pub fn Player.is_finished(self) -> Bool { @frame >= @length and @rig.is_at_rest() }
 
-// Drops the rest of the tape, and sets every bit to 0. Strokes that have begun are finished, and
+// Drops the rest of the tape, so every bit goes to 0. Strokes that have begun are finished, and
 // the interlock then lets the limbs go home in a safe order, with each support last.
 pub fn Player.stop(edit self) {
   claim @stopped_at is not none and @rig == old @rig
 
   if @stopped_at is not none { return }
-  @clear_bits()
   @stopped_at = @frame
   @length = min(@length, @frame)
+}
+
+fn Player.read_cues(edit self) {
+  while @cues.get(@next_cue) is some(cue) and cue.frame == @frame {
+    @set_bit(cue.limb, cue.bit)
+    @next_cue += 1
+  }
 }
 
 fn Player.clear_bits(edit self) {
@@ -76,6 +85,14 @@ pub fn Player.step(edit self) -> Int {
   claim @frame == old @frame + 1 and @length == old @length and @stopped_at == old @stopped_at
   claim @rig.stage == old @rig.stage
 
+  claim rig.only_switches(old @rig, @switched) and rig.only_moves(@switched, @rig, result)
+
+  // The log says what each limb did in this frame, and what it said of earlier ones still stands.
+  claim every limb, cylinder in @switched.cylinders {
+    phase_in(@trips[limb], old @frame) == phase_of(cylinder)
+      and keeps_past((old @trips)[limb], @trips[limb], old @frame)
+  }
+
   // After the end of the tape or a stop, no valve opens, and each frame is nearer to rest.
   claim if old @frame >= @length {
     every limb, was in old @rig.cylinders { was.valve or not @rig.cylinders[limb].valve }
@@ -84,11 +101,7 @@ pub fn Player.step(edit self) -> Int {
   claim if old @frame >= @length and not (old @rig).is_at_rest() { is_nearer_rest(old @rig, @rig) }
 
   first_cue = @next_cue
-  while @frame < @length and @cues.get(@next_cue) is some(cue) and cue.frame == @frame {
-    @set_bit(cue.limb, cue.bit)
-    @next_cue += 1
-  }
-
+  if @frame < @length { @read_cues() } else { @clear_bits() }
   if not @waiting.is_empty() { @switch_valves() }
   for cue in @cues[first_cue..@next_cue] {
     if @rig.cylinders[cue.limb].valve != cue.bit { @held_at.push(@frame) }
@@ -98,7 +111,6 @@ pub fn Player.step(edit self) -> Int {
     rig.some_limb_may_go_home(old @rig)
   }
 
-  if @frame + 1 == @length { @clear_bits() }
   @advance()
 }
 
@@ -111,14 +123,28 @@ pub spec fn is_nearer_rest(was: Rig, now: Rig) -> Bool {
 }
 
 fn Player.advance(edit self) -> Int {
-  proved require @frame + 1 < @length or every bit in @bits { not bit }
+  claim @switched == old @rig and rig.only_moves(old @rig, @rig, result)
+  claim every limb, cylinder in old @rig.cylinders {
+    phase_in(@trips[limb], old @frame) == phase_of(cylinder)
+      and keeps_past((old @trips)[limb], @trips[limb], old @frame)
+  }
 
+  @switched = proof_only(@rig)
   drawn = @rig.advance(edit @arrived)
   @lowest_tank = min(@lowest_tank, @rig.tank)
   @frame = Size.of(@frame + 1) else clock_is_full()
-  for limb in @arrived {
-    edit trip = last_trip(edit @trips[limb])
-    if @rig.cylinders[limb].valve { trip.land = @frame } else { trip.home = @frame }
+  for at, limb in @arrived {
+    invariant @trips.size == @bits.size
+    invariant every other, was in old @trips {
+      if @arrived[..at].has(other) {
+        is_log_of(@trips[other], phase_of(@rig.cylinders[other]), @frame)
+          and keeps_past(was, @trips[other], @frame)
+      } else {
+        @trips[other] == was
+      }
+    }
+
+    trip_log.note_arrival(edit @trips[limb], @rig.cylinders[limb].valve, @frame)
   }
 
   drawn
@@ -127,15 +153,14 @@ fn Player.advance(edit self) -> Int {
 fn clock_is_full() -> never { panic("the show has lasted 20 million years") }
 
 pub fn Player.set_bit(edit self, limb: LimbId, bit: Bool) {
-  proved require not bit or @frame < @length
-
   @bits[limb] = bit
   _ = @waiting.push_unique(limb)
 }
 
 // Whichever valve has waited longest goes first.
 fn Player.switch_valves(edit self) {
-  claim @rig.stage == old @rig.stage and @rig.tank == old @rig.tank
+  claim rig.only_switches(old @rig, @rig)
+  claim every limb, was in old @trips { keeps_past(was, @trips[limb], @frame) }
   claim every limb, was in old @rig.cylinders {
     @rig.cylinders[limb] == was or @rig.cylinders[limb].valve == @bits[limb]
   }
@@ -151,15 +176,14 @@ fn Player.switch_valves(edit self) {
     invariant 0 <= kept <= at
       and @waiting.size == old @waiting.size
       and @waiting[at..] == (old @waiting)[at..]
-    invariant @rig.stage == old @rig.stage
-      and @rig.tank == old @rig.tank
-      and @trips.size == @bits.size
+    invariant rig.only_switches(old @rig, @rig) and @trips.size == @bits.size
     invariant every limb in @waiting { limb < @bits.size }
     invariant every limb, cylinder in @rig.cylinders {
       (cylinder.valve == @bits[limb]
           or @waiting[..kept].has(limb)
           or (old @waiting)[at..].has(limb))
-        and (if cylinder.valve or cylinder.steps_left > 0 { @trips[limb].size > 0 })
+        and is_log_of(@trips[limb], phase_of(cylinder), @frame)
+        and keeps_past((old @trips)[limb], @trips[limb], @frame)
         and (cylinder == (old @rig.cylinders)[limb] or cylinder.valve == @bits[limb])
     }
 
@@ -175,17 +199,13 @@ fn Player.switch_valves(edit self) {
     if not @rig.switch(limb) {
       @waiting[kept] = limb
       kept += 1
-    } else if @bits[limb] {
-      @trips[limb].push(Trip { open: @frame })
     } else {
-      last_trip(edit @trips[limb]).close = @frame
+      trip_log.note_switch(edit @trips[limb], @bits[limb], @frame)
     }
   }
 
   @waiting.truncate(kept)
 }
-
-fn last_trip(trips: [Trip]) -> edit Trip { trips[trips.size - 1] }
 
 // Returns the tape that has a pulse for each trip. It lasts at least until every limb is home.
 pub fn tape_of(trips: [List<Trip>], min_length: Size) -> Tape {

@@ -1,9 +1,10 @@
 // What a tape does when it's played with no idle gestures, which shows where there's room for them.
 import ./forecast { Forecast }
-import ./player { Player, Trip }
+import ./player { Player }
 import ./rig
 import ./stage { LimbId, Pose, Stage }
 import ./tape { Tape }
+import ./trip_log { Trip }
 
 pub type Preview {
   pub readonly length: Size,

@@ -5,11 +5,12 @@
 // last rehearsal really had, until every gesture that's booked lands on its beat.
 import ./forecast { Forecast }
 import ./frames
-import ./player { Player, Trip }
+import ./player { Player }
 import ./schedule { Schedule, Slot }
 import ./script { Gesture, Script }
 import ./stage { Stage }
 import ./tape { Tape }
+import ./trip_log { Trip }
 
 // Deep in a shortage, the rehearsals can swing back and forth. The gestures that are still off the
 // beat after this many are given up, so the rehearsals always end.

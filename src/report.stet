@@ -1,13 +1,14 @@
 // Says how each gesture really came out when its tape was played.
 import ./frames
 import ./performance { Performance }
-import ./player { Player, Trip }
+import ./player { Player }
 import ./recorder
 import ./rig
 import ./schedule { Refusal, Slot }
 import ./script { Gesture }
 import ./stage { LimbId, Stage }
 import ./tape_file
+import ./trip_log { Trip }
 
 pub type Outcome =
   | on_beat(Trip)

@@ -42,9 +42,7 @@ pub type Rig {
   claim every limb, cylinder in @cylinders {
     if cylinder.steps_left > 0 { @moving.has(limb) }
   }
-  claim every later in 0..@moving.size {
-    every at in 0..later { @moving[at] != @moving[later] }
-  }
+  claim has_no_repeats(@moving)
 
   // The tank is never overdrawn.
   claim 0 <= @tank <= capacity(@stage)
@@ -70,6 +68,12 @@ pub type Rig {
     has_had_time_to_leave(@cylinders, @timers, clash.first)
       or has_had_time_to_leave(@cylinders, @timers, clash.second)
   }
+
+spec fn has_no_repeats(limbs: [LimbId]) -> Bool {
+  every later in 0..limbs.size {
+    every at in 0..later { limbs[at] != limbs[later] }
+  }
+}
 
 // Whether the limb is standing still in its other pose.
 spec fn is_clear_of(cylinders: [Cylinder], pose: Pose) -> Bool {
@@ -228,6 +232,17 @@ pub fn Rig.switch(edit self, limb: LimbId) -> Bool {
   true
 }
 
+// Whether the only change is that some limbs that were still have set off.
+pub spec fn only_switches(was: Rig, now: Rig) -> Bool {
+  now.stage == was.stage and now.tank == was.tank and every limb, before in was.cylinders {
+    after = now.cylinders[limb]
+    after == before
+      or (before.steps_left == 0
+        and after.valve != before.valve
+        and is_setting_off(after, was.stage.limbs[limb]))
+  }
+}
+
 spec fn is_setting_off(cylinder: Cylinder, hardware: Limb) -> Bool {
   steps = full_speed * if cylinder.valve { hardware.out } else { hardware.back }
   cylinder.hose_left == hardware.hose
@@ -237,15 +252,7 @@ spec fn is_setting_off(cylinder: Cylinder, hardware: Limb) -> Bool {
 
 // Runs for one frame. Sets `arrived` to the limbs that finish a stroke, and returns the air drawn.
 pub fn Rig.advance(edit self, edit arrived: List<LimbId>) -> Int {
-  claim @stage == old @stage
-
-  claim every limb, was in old @cylinders {
-    is_a_frame_on(was, @cylinders[limb], speed_at(old @tank, @stage))
-  }
-
-  // The tank loses just what the pistons draw, and gains what the compressor has room for.
-  claim result == air_left(old @cylinders) - air_left(@cylinders)
-  claim @tank == min(old @tank - result + refill_per_frame(@stage), capacity(@stage))
+  claim only_moves(old self, self, result)
   claim 0 <= result <= old @tank
   claim never panics
 
@@ -257,6 +264,7 @@ pub fn Rig.advance(edit self, edit arrived: List<LimbId>) -> Int {
     or @tank > old @tank
 
   // It lists exactly the limbs that were moving and have no steps left.
+  claim has_no_repeats(arrived)
   claim every limb in arrived {
     limb < @cylinders.size
       and (old @cylinders)[limb].steps_left > 0
@@ -280,6 +288,7 @@ pub fn Rig.advance(edit self, edit arrived: List<LimbId>) -> Int {
       }
     }
 
+    invariant has_no_repeats(arrived)
     invariant every other in arrived {
       @moving[..at].has(other) and @cylinders[other].steps_left == 0
     }
@@ -303,6 +312,17 @@ pub fn Rig.advance(edit self, edit arrived: List<LimbId>) -> Int {
   @tank = min(@tank - drawn + refill_per_frame(@stage), capacity(@stage))
   @timers = proof_only(@timers.map(timer => max(timer - 1, 0)))
   drawn
+}
+
+// Whether the only change is that a frame has passed. The tank loses just what the pistons draw,
+// and gains what the compressor has room for.
+pub spec fn only_moves(was: Rig, now: Rig, drawn: Int) -> Bool {
+  now.stage == was.stage
+    and drawn == air_left(was.cylinders) - air_left(now.cylinders)
+    and now.tank == min(was.tank - drawn + refill_per_frame(was.stage), capacity(was.stage))
+    and every limb, before in was.cylinders {
+      is_a_frame_on(before, now.cylinders[limb], speed_at(was.tank, was.stage))
+    }
 }
 
 // Time alone switches no valve. A frame is spent in the hose, if any of that is left, and otherwise

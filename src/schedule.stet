@@ -4,9 +4,9 @@
 // Gestures are booked in order of their beats, and a later one never moves an earlier one's
 // landing. One that doesn't fit is refused, since playing it late would make the next late too.
 import ./forecast { Forecast }
-import ./player { Trip }
 import ./script { Gesture }
 import ./stage { LimbId, Stage }
+import ./trip_log { Trip }
 
 pub type Refusal =
   | too_quick(short_by: Int)  // Its cylinder needs this many more frames after its last gesture.

@@ -2,6 +2,7 @@ import random
 import ./model
 import ./reasons
 import ./samples { arm, bear, hat, head }
+import ./player
 
 // Books each limb's gesture at its beat and release on the bear.
 fn booked(gestures: [(LimbId, Size, Size)]) -> (List<Slot>, List<List<Trip>>) {
