@@ -3,7 +3,7 @@
 // Each valve follows its bit as soon as the interlock allows. So a tape that doesn't suit the stage
 // has moves that are held back or missed, but it can't cause a collision or build up a backlog.
 import ./rig { Rig, is_free, open_valves, work_left }
-import ./stage { LimbId, Stage }
+import ./stage { LimbId, Pose, Stage }
 import ./tape { Cue, Pulse, Tape }
 import ./trip_log { Trip, is_log_of, keeps_past, phase_in, phase_of }
 
@@ -15,9 +15,9 @@ pub type Player {
   pub readonly lowest_tank: Int,
   pub readonly stopped_at: Size? = none,
   pub readonly length: Size,
-  cues: List<Cue>,
+  pub readonly cues: List<Cue>,
   next_cue: Size = 0,
-  bits: List<Bool>,
+  pub readonly bits: List<Bool>,
   waiting: List<LimbId> = [],  // The valves that may not match their bits yet.
   arrived: List<LimbId> = [],  // Scratch space.
 
@@ -31,6 +31,10 @@ pub type Player {
     cylinder.valve == @bits[limb] or @waiting.has(limb)
   }
   claim @stopped_at is none or @length <= @frame
+  claim tape.is_by_time(@cues)
+  claim every at, cue in @cues {
+    if at < @next_cue { cue.frame < @frame } else { @length <= @frame or @frame <= cue.frame }
+  }
 
   // Each log is up to date with its cylinder.
   claim every limb, cylinder in @rig.cylinders {
@@ -39,6 +43,9 @@ pub type Player {
 
 pub fn Player.new(stage: Stage, tape: Tape) -> Player {
   require tape.tracks.size == stage.limbs.size
+  claim result.rig == Rig.new(stage) and result.length == tape.length and result.cues == tape.cues()
+  claim result.frame == 0 and result.stopped_at is none and result.held_at.is_empty()
+  claim every bit in result.bits { not bit }
 
   machinery = Rig.new(stage)
   Player {
@@ -64,13 +71,6 @@ pub fn Player.stop(edit self) {
   @length = min(@length, @frame)
 }
 
-fn Player.read_cues(edit self) {
-  while @cues.get(@next_cue) is some(cue) and cue.frame == @frame {
-    @set_bit(cue.limb, cue.bit)
-    @next_cue += 1
-  }
-}
-
 fn Player.clear_bits(edit self) {
   claim every bit in @bits { not bit }
 
@@ -87,6 +87,18 @@ pub fn Player.step(edit self) -> Int {
 
   claim rig.only_switches(old @rig, @switched) and rig.only_moves(@switched, @rig, result)
 
+  // Each bit is what the tape's cues make it. If those bits are safe, every valve follows at once.
+  claim @cues == old @cues
+  claim if old @frame < @length { follows_cues(@cues, old @frame, old @bits, @bits) }
+  claim if can_follow(old @rig, @bits) {
+    every limb, cylinder in @switched.cylinders { cylinder.valve == @bits[limb] }
+  }
+
+  // A move is only counted as held back if it was.
+  claim @held_at == old @held_at or any cue in @cues {
+    cue.frame == old @frame and @switched.cylinders[cue.limb].valve != cue.bit
+  }
+
   // The log says what each limb did in this frame, and what it said of earlier ones still stands.
   claim every limb, cylinder in @switched.cylinders {
     phase_in(@trips[limb], old @frame) == phase_of(cylinder)
@@ -100,10 +112,17 @@ pub fn Player.step(edit self) -> Int {
 
   claim if old @frame >= @length and not (old @rig).is_at_rest() { is_nearer_rest(old @rig, @rig) }
 
-  first_cue = @next_cue
-  if @frame < @length { @read_cues() } else { @clear_bits() }
+  due_end = @end_of_due_cues()
+  for at in @next_cue..due_end {
+    invariant @rig == old @rig and @trips == old @trips
+    invariant follows_cues(@cues[..at], @frame, old @bits, @bits)
+
+    @set_bit(@cues[at].limb, @cues[at].bit)
+  }
+
+  if @frame >= @length { @clear_bits() }
   if not @waiting.is_empty() { @switch_valves() }
-  for cue in @cues[first_cue..@next_cue] {
+  for cue in @cues[@next_cue..due_end] {
     if @rig.cylinders[cue.limb].valve != cue.bit { @held_at.push(@frame) }
   }
 
@@ -111,7 +130,41 @@ pub fn Player.step(edit self) -> Int {
     rig.some_limb_may_go_home(old @rig)
   }
 
-  @advance()
+  @advance(due_end)
+}
+
+fn Player.end_of_due_cues(self) -> Size {
+  claim @next_cue <= result <= @cues.size
+  claim every at, cue in @cues {
+    (@next_cue <= at < result) == (cue.frame == @frame < @length)
+  }
+
+  var end = @next_cue
+  while @frame < @length and @cues.get(end) is some(cue) and cue.frame == @frame { end += 1 }
+  end
+}
+
+// A bit takes the value of a cue in this frame, if it has one, and otherwise stays as it was.
+pub spec fn follows_cues(cues: [Cue], frame: Size, was: [Bool], bits: [Bool]) -> Bool {
+  was.size == bits.size and every limb, bit in bits {
+    (any cue in cues { cue.frame == frame and cue.limb == limb and cue.bit == bit })
+      or (bit == was[limb] and every cue in cues { cue.frame != frame or cue.limb != limb })
+  }
+}
+
+// Whether the limbs that the bits would move are still, and each clash has one that stays clear.
+pub spec fn can_follow(machinery: Rig, bits: [Bool]) -> Bool {
+  bits.size == machinery.cylinders.size
+    and (every limb, cylinder in machinery.cylinders {
+      cylinder.valve == bits[limb] or cylinder.steps_left == 0
+    })
+    and every clash in machinery.stage.clashes {
+      stays_clear_of(machinery, bits, clash.first) or stays_clear_of(machinery, bits, clash.second)
+    }
+}
+
+pub spec fn stays_clear_of(machinery: Rig, bits: [Bool], pose: Pose) -> Bool {
+  rig.is_clear_of(machinery.cylinders, pose) and bits.get(pose.limb) == not pose.is_out
 }
 
 // A valve has closed, or else a stroke has got further, or else the tank has filled.
@@ -122,13 +175,15 @@ pub spec fn is_nearer_rest(was: Rig, now: Rig) -> Bool {
         or (work_left(now.cylinders) == work_left(was.cylinders) and now.tank > was.tank)))
 }
 
-fn Player.advance(edit self) -> Int {
+fn Player.advance(edit self, next_cue: Size) -> Int {
+  proved require next_cue == @end_of_due_cues()
   claim @switched == old @rig and rig.only_moves(old @rig, @rig, result)
   claim every limb, cylinder in old @rig.cylinders {
     phase_in(@trips[limb], old @frame) == phase_of(cylinder)
       and keeps_past((old @trips)[limb], @trips[limb], old @frame)
   }
 
+  @next_cue = next_cue
   @switched = proof_only(@rig)
   drawn = @rig.advance(edit @arrived)
   @lowest_tank = min(@lowest_tank, @rig.tank)
@@ -160,6 +215,10 @@ pub fn Player.set_bit(edit self, limb: LimbId, bit: Bool) {
 // Whichever valve has waited longest goes first.
 fn Player.switch_valves(edit self) {
   claim rig.only_switches(old @rig, @rig)
+  claim if can_follow(old @rig, @bits) {
+    every limb, cylinder in @rig.cylinders { cylinder.valve == @bits[limb] }
+  }
+
   claim every limb, was in old @trips { keeps_past(was, @trips[limb], @frame) }
   claim every limb, was in old @rig.cylinders {
     @rig.cylinders[limb] == was or @rig.cylinders[limb].valve == @bits[limb]
@@ -178,6 +237,7 @@ fn Player.switch_valves(edit self) {
       and @waiting[at..] == (old @waiting)[at..]
     invariant rig.only_switches(old @rig, @rig) and @trips.size == @bits.size
     invariant every limb in @waiting { limb < @bits.size }
+    invariant if can_follow(old @rig, @bits) { kept == 0 and can_follow(@rig, @bits) }
     invariant every limb, cylinder in @rig.cylinders {
       (cylinder.valve == @bits[limb]
           or @waiting[..kept].has(limb)

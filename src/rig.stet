@@ -76,7 +76,7 @@ spec fn has_no_repeats(limbs: [LimbId]) -> Bool {
 }
 
 // Whether the limb is standing still in its other pose.
-spec fn is_clear_of(cylinders: [Cylinder], pose: Pose) -> Bool {
+pub spec fn is_clear_of(cylinders: [Cylinder], pose: Pose) -> Bool {
   cylinders.get(pose.limb) is some(found) and found.valve != pose.is_out and found.steps_left == 0
 }
 

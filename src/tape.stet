@@ -23,7 +23,17 @@ pub data Cue { frame: Size, limb: LimbId, bit: Bool }
 
 // Returns every change on the tape, in order of time.
 pub fn Tape.cues(self) -> List<Cue> {
-  claim every cue in result { cue.limb < @tracks.size }
+  claim is_by_time(result)
+  claim every cue in result {
+    cue.limb < @tracks.size and has_edge(@tracks[cue.limb], cue.frame, cue.bit)
+  }
+
+  claim every limb, track in @tracks {
+    every pulse in track {
+      result.has(Cue { frame: pulse.open, limb, bit: true })
+        and result.has(Cue { frame: pulse.close, limb, bit: false })
+    }
+  }
 
   var cues = List<Cue>()
   for limb, track in @tracks {
@@ -35,4 +45,17 @@ pub fn Tape.cues(self) -> List<Cue> {
 
   cues.sort_by_int(cue => cue.frame)
   cues
+}
+
+pub spec fn is_by_time(cues: [Cue]) -> Bool {
+  every later, cue in cues {
+    every at in 0..later { cues[at].frame <= cue.frame }
+  }
+}
+
+// Whether the track's bit changes to `bit` in this frame.
+pub spec fn has_edge(track: [Pulse], frame: Int, bit: Bool) -> Bool {
+  any pulse in track {
+    frame == if bit { pulse.open } else { pulse.close }
+  }
 }
