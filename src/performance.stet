@@ -15,7 +15,7 @@ pub fn Performance.new(stage: Stage, tape: Tape, seed: Int) -> Performance {
 
   // It plays the moves that the interlock let through in the preview. Otherwise an idle gesture
   // could clear the way for one that was held back.
-  run = Player.new(stage, player.tape_of(preview.trips, preview.length))
+  run = Player.new(stage, preview.as_played())
   Performance { run, preview, idler: Idler.new(stage, seed) }
 }
 

@@ -269,6 +269,17 @@ fn Player.switch_valves(edit self) {
 
 // Returns the tape that has a pulse for each trip. It lasts at least until every limb is home.
 pub fn tape_of(trips: [List<Trip>], min_length: Size) -> Tape {
+  claim if every own in trips {
+    every trip in own { trip.home <= min_length }
+  } {
+    result.length == min_length
+  }
+
+  claim result.tracks.size == trips.size
+  claim every limb, own in trips {
+    result.tracks[limb] == own.map(trip => Pulse { open: trip.open, close: trip.close })
+  }
+
   var length = min_length
   for own in trips {
     if own.last() is some(trip) { length = max(length, trip.home) }

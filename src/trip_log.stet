@@ -1,4 +1,6 @@
 // The log of what one limb has done, and what it says that the limb was doing in each frame.
+part proofs/trip_log
+
 import ./rig { Cylinder }
 
 // One round trip of a limb: its valve opens, it lands in its out pose, its valve closes, and it's
