@@ -11,8 +11,6 @@ pub fn Forecast.new() -> Forecast { Forecast { covered: [0] } }
 
 pub fn Forecast.add(edit self, speed: Speed) { @covered.push(@covered[@covered.size - 1] + speed) }
 
-pub fn Forecast.speed(self, frame: Size) -> Int { @steps_before(frame + 1) - @steps_before(frame) }
-
 fn Forecast.steps_before(self, frame: Int) -> Int {
   known = frame.clamp(0, @covered.size - 1)
   @covered[known] + (frame - known) * full_speed

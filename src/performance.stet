@@ -1,13 +1,30 @@
 // A tape as an audience sees it, with idle gestures in the quiet moments.
-import ./idle { Idler }
+part proofs/performance
+
+import ./idle { Fidget, Idler }
 import ./player { Player }
 import ./preview { Preview }
-import ./rig
-import ./stage { Stage }
-import ./tape { Tape }
+import ./rig { Cylinder, Rig }
+import ./stage { Clash, Stage }
+import ./tape { Cue, Tape }
 import ./trip_log { Trip }
 
 pub type Performance { pub readonly run: Player, preview: Preview, idler: Idler }
+  claim @run.rig.stage == @preview.stage() and @idler.is_for(@run.rig.stage)
+  claim if @run.stopped_at is none {
+    @run.length == @preview.length and is_cued_by(@preview, @run.cues)
+  }
+  claim if @run.stopped_at is none and @run.frame <= @preview.length {
+    is_in_step(@run, @preview, @idler.fidgets)
+  }
+
+  // Rule 3. Until a stop, each limb that the tape has out or moving is exactly where it was in the
+  // same frame of the preview, which had no idle gestures.
+  claim if @run.stopped_at is none and @preview.starts.get(@run.frame) is some(plain) {
+    every limb, cylinder in plain.cylinders {
+      if cylinder.valve or cylinder.steps_left > 0 { @run.rig.cylinders.get(limb) == cylinder }
+    }
+  }
 
 // The same seed gives the same idle gestures.
 pub fn Performance.new(stage: Stage, tape: Tape, seed: Int) -> Performance {
@@ -15,7 +32,9 @@ pub fn Performance.new(stage: Stage, tape: Tape, seed: Int) -> Performance {
 
   // It plays the moves that the interlock let through in the preview. Otherwise an idle gesture
   // could clear the way for one that was held back.
-  run = Player.new(stage, preview.as_played())
+  played = preview.as_played()
+  run = Player.new(stage, played)
+  proof as_played_is_cued(preview, played, run.cues)
   Performance { run, preview, idler: Idler.new(stage, seed) }
 }
 
@@ -48,11 +67,15 @@ pub fn Performance.step(edit self) {
     return
   }
 
-  // A scripted move keeps its timing if its valve switches on cue, and its piston is no slower.
-  is_as_fast = @run.rig.speed() == @preview.forecast.speed(@run.frame)
+  spec (first, fidgets) = (@run, @idler.fidgets)
   @idler.act(@preview, edit @run)
+  spec bits = @run.bits
   _ = @run.step()
-  if not (is_as_fast and @run.held_at.is_empty()) { panic("an idle gesture delayed the tape") }
+  proof {
+    the_bits_are_safe(first, @preview, fidgets, @idler.fidgets, bits, @run.bits)
+    switching_keeps_step(first, @preview, fidgets, @idler.fidgets, @run.bits, @run.switched)
+    moving_keeps_step(@run.switched, @run.rig, @preview, @idler.fidgets, first.frame)
+  }
 }
 
 // Plays one frame, unless it's time to stop.

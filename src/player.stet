@@ -208,6 +208,8 @@ fn Player.advance(edit self, next_cue: Size) -> Int {
 fn clock_is_full() -> never { panic("the show has lasted 20 million years") }
 
 pub fn Player.set_bit(edit self, limb: LimbId, bit: Bool) {
+  claim @bits == (old @bits).with_item_at(limb, bit)
+
   @bits[limb] = bit
   _ = @waiting.push_unique(limb)
 }

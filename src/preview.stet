@@ -1,7 +1,6 @@
 // What a tape does when it's played with no idle gestures, which shows where there's room for them.
 part proofs/preview
 
-import ./forecast { Forecast }
 import ./player { Player }
 import ./rig { Rig }
 import ./stage { LimbId, Pose, Stage }
@@ -12,7 +11,6 @@ pub type Preview {
   pub readonly length: Size,
   pub readonly trips: List<List<Trip>>,
   pub readonly held_at: List<Size>,
-  pub readonly forecast: Forecast,
   pub readonly needed: List<Int>,
 
   // The rig at the start of each frame and at the end, and in each frame once its valves switched.
@@ -38,6 +36,8 @@ spec fn is_a_run(starts: [Rig], switched: [Rig]) -> Bool {
   }
 }
 
+pub spec fn Preview.stage(self) -> Stage { @starts[0].stage }
+
 pub spec fn drawn_in(starts: [Rig], switched: [Rig], frame: Int) -> Int {
   require 0 <= frame < switched.size < starts.size
 
@@ -55,7 +55,7 @@ spec fn is_logged(switched: [Rig], trips: [List<Trip>]) -> Bool {
 pub fn Preview.new(stage: Stage, tape: Tape) -> Preview {
   claim result.starts[0] == Rig.new(stage)
 
-  var run = Player.new(stage, tape), forecast = Forecast.new(), draws = List<Int>()
+  var run = Player.new(stage, tape), draws = List<Int>()
   spec var starts: List<Rig> = [run.rig]
   spec var switched: List<Rig> = []
   while not run.is_finished() {
@@ -66,7 +66,6 @@ pub fn Preview.new(stage: Stage, tape: Tape) -> Preview {
     invariant is_logged(switched, run.trips)
     invariant every frame, draw in draws { draw == drawn_in(starts, switched, frame) }
 
-    forecast.add(run.rig.speed())
     draws.push(run.step())
     spec starts = starts + [run.rig]
     spec switched = switched + [run.switched]
@@ -76,7 +75,6 @@ pub fn Preview.new(stage: Stage, tape: Tape) -> Preview {
     length: run.frame,
     trips: run.trips,
     held_at: run.held_at,
-    forecast,
     needed: air_needed(draws, rig.refill_per_frame(stage), rig.working_level(stage)),
     starts: proof_only(starts),
     switched: proof_only(switched),

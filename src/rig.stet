@@ -327,7 +327,7 @@ pub spec fn only_moves(was: Rig, now: Rig, drawn: Int) -> Bool {
 
 // Time alone switches no valve. A frame is spent in the hose, if any of that is left, and otherwise
 // the piston makes as many steps as the pressure allows.
-spec fn is_a_frame_on(was: Cylinder, now: Cylinder, speed: Int) -> Bool {
+pub spec fn is_a_frame_on(was: Cylinder, now: Cylinder, speed: Int) -> Bool {
   now.valve == was.valve
     and now.air_per_step == was.air_per_step
     and now.hose_left == max(was.hose_left - 1, 0)

@@ -56,10 +56,20 @@ pub fn Clash.involves(self, limb: LimbId) -> Bool { @first.limb == limb or @seco
 
 // Returns the poses of other limbs that would collide with a limb's out pose.
 pub fn Stage.obstacles(self, limb: LimbId) -> List<Pose> {
+  claim @lists_obstacles(limb, result)
+
   out = Pose { limb, is_out: true }
   @clashes.filter_map(clash => {
     if clash.first == out { clash.second } else if clash.second == out { clash.first } else { none }
   })
+}
+
+pub spec fn Stage.lists_obstacles(self, limb: LimbId, poses: [Pose]) -> Bool {
+  out = Pose { limb, is_out: true }
+  (every pose in poses { pose.limb < @limbs.size }) and every clash in @clashes {
+    (if clash.first == out { poses.has(clash.second) })
+      and (if clash.second == out { poses.has(clash.first) })
+  }
 }
 
 pub fn Limb.travel(self, is_out: Bool) -> Travel {
