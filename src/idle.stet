@@ -58,6 +58,7 @@ pub fn Idler.act(edit self, preview: Preview, edit run: Player) {
       and run.bits[fidget.limb] == (run.frame <= fidget.trip.close)
   }
 
+  claim never panics
   claim @is_for(run.rig.stage)
   claim have_room(@fidgets, preview) and have_air(@fidgets, preview, run.frame, run.rig.tank)
   claim carry_on(old @fidgets, @fidgets, run.frame)
@@ -99,6 +100,7 @@ fn let_go(fidgets: [Fidget], edit run: Player) {
   }
 
   claim sets_bits(fidgets, run.frame, old run.bits, run.bits)
+  claim never panics
 
   for done, fidget in fidgets {
     invariant run.bits.size == old run.bits.size
@@ -152,17 +154,18 @@ fn Idler.has_air(self, preview: Preview, fidget: Fidget, machinery: rig.Rig) -> 
   }
 
   under_way = @fidgets + [fidget]
-  var milliliters = 0, until = 0
+  until = under_way.map(each => each.trip.home).max() else panic("it has at least one gesture")
+  spec reserved = preview.air_reserved(fidget.trip.open, until)
+  var spare = machinery.tank - preview.air_reserved(fidget.trip.open, until)
   for at, each in under_way {
-    invariant owed(under_way[..at], machinery.stage, fidget.trip.open)
-      <= milliliters * rig.per_milliliter
-    invariant 0 <= until <= preview.length
-      and every other in under_way[..at] { other.trip.home <= until }
+    invariant reserved + owed(under_way[..at], machinery.stage, fidget.trip.open) + spare
+      <= machinery.tank
+    invariant at == 0 or spare >= 0
 
-    milliliters += 2 * machinery.stage.limbs[each.limb].air
-    until = max(until, each.trip.home)
+    both_strokes = 2 * machinery.stage.limbs[each.limb].air * rig.per_milliliter
+    if both_strokes > spare { return false }
+    spare -= both_strokes
   }
 
-  spare = machinery.tank - preview.air_reserved(fidget.trip.open, until)
-  milliliters * rig.per_milliliter <= spare
+  true
 }

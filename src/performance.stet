@@ -45,6 +45,7 @@ pub fn Performance.stop(edit self) { @run.stop() }
 // Rule 4. Whatever state a show is in, a stop comes to an end, with every limb standing at rest.
 pub fn a_stop_gets_every_limb_home(edit show: Performance) {
   claim terminates
+  claim never panics except [player.clock_is_full]
   claim every cylinder in show.run.rig.cylinders { not cylinder.valve and cylinder.steps_left == 0 }
 
   show.stop()
@@ -62,6 +63,8 @@ pub fn a_stop_gets_every_limb_home(edit show: Performance) {
 
 // Plays one frame.
 pub fn Performance.step(edit self) {
+  claim never panics except [player.clock_is_full]
+
   if @run.frame >= @run.length {
     _ = @run.step()
     return

@@ -205,7 +205,7 @@ fn Player.advance(edit self, next_cue: Size) -> Int {
   drawn
 }
 
-fn clock_is_full() -> never { panic("the show has lasted 20 million years") }
+pub fn clock_is_full() -> never { panic("the show has lasted 20 million years") }
 
 pub fn Player.set_bit(edit self, limb: LimbId, bit: Bool) {
   claim @bits == (old @bits).with_item_at(limb, bit)

@@ -1,5 +1,6 @@
 // The band's hardware, as a stage file describes it.
 import graph
+import ./frames
 import ./syntax { Line, Mistake }
 
 // A limb's position in the stage's list, which is also the number of its valve.
@@ -7,6 +8,7 @@ pub type LimbId = Size
 
 pub type Travel = Int where 1 <= it <= 1000  // In frames.
 pub type Delay = Int where 0 <= it <= 1000   // In frames.
+pub type Interval = Int where 1 <= it <= frames.max_show
 pub type Milliliters = Int where 1 <= it <= max_milliliters
 
 const max_milliliters = 1_000_000
@@ -32,7 +34,7 @@ pub data Pose { limb: LimbId, is_out: Bool }
 pub data Clash { first: Pose, second: Pose }
 
 // What a limb does in a quiet moment, such as a blink. It does it about once in each `interval`.
-pub data Habit { limb: LimbId, interval: Size, hold: Delay }
+pub data Habit { limb: LimbId, interval: Interval, hold: Delay }
 
 pub type Stage {
   pub readonly air: Air,
@@ -43,6 +45,7 @@ pub type Stage {
   // For each limb, its supports and theirs in turn, with each one before those that support it.
   pub readonly supports: List<List<LimbId>>,
 } where supports.size == limbs.size and every clash in clashes { is_sound(clash, supports) }
+  claim every habit in @habits { habit.limb < @limbs.size }
   claim 2 * @limbs.sum(limb => Int(limb.air)) <= @air.tank
 
 // A limb always has more supports than any of its supports has, so they can't form a circle.
