@@ -2,8 +2,13 @@
 // certain takes only a sliver of a bit to store.
 must not panic
 
+part proofs/bit_coder
+
 // In 65,536ths.
 pub type Chance = Int where 1 <= it <= 65_535
+
+// The bits that are still to come, each with its chance.
+pub spec type Bits = end | next(Chance, Bool, Bits)
 
 // The numbers that the bits so far could be stored as. Leading bytes are shifted out once they're
 // the same in both ends.
@@ -24,7 +29,12 @@ fn Interval.narrow(edit self, split: u32, bit: Bool) {
 
 // Removes and returns the leading byte, if it's settled.
 fn Interval.shift(edit self) -> u8? {
-  claim if result is none { @low < @high }
+  claim (result is none) == is_open(old self)
+  claim if result is some(byte) {
+    byte == old @low / top_byte and self == shifted(old self)
+  } else {
+    self == old self
+  }
 
   byte = @low >> 24
   if byte != @high >> 24 { return none }
@@ -33,16 +43,36 @@ fn Interval.shift(edit self) -> u8? {
 }
 
 pub type Encoder { interval: Interval = Interval {}, bytes: List<u8> = [] }
-  claim @interval.low < @interval.high
+  claim is_open(@interval)
 
-pub fn Encoder.new() -> Encoder { Encoder {} }
+// What the bytes will be, if these bits are put next.
+pub spec fn Encoder.output(self, bits: Bits) -> [u8] { @bytes + encoding(@interval, bits) }
+
+// The bytes that stand for these bits.
+pub spec fn code_of(bits: Bits) -> [u8] { encoding(Interval {}, bits) }
+
+pub fn Encoder.new() -> Encoder {
+  claim every bits: Bits { result.output(bits) == code_of(bits) }
+
+  Encoder {}
+}
 
 pub fn Encoder.put(edit self, chance: Chance, bit: Bool) {
+  claim every rest: Bits { @output(rest) == (old self).output(:next(chance, bit, rest)) }
+
   @interval.narrow(@interval.split(chance), bit)
-  while @interval.shift() is some(byte) { @bytes.push(byte) }
+  loop {
+    invariant every rest: Bits {
+      @bytes + encoding(@interval, rest) == (old self).output(:next(chance, bit, rest))
+    }
+
+    @bytes.push(@interval.shift() else break)
+  }
 }
 
 pub fn Encoder.finish(take self) -> List<u8> {
+  claim result == (old self).output(:end)
+
   @bytes.put_be32(@interval.low)
   take @bytes
 }
@@ -52,20 +82,44 @@ pub data Truncated {}
 
 // `window` is the four bytes that line up with the interval.
 pub type Decoder { interval: Interval = Interval {}, window: u32, pub readonly rest: [u8] }
-  claim @interval.low < @interval.high
+  claim is_open(@interval)
+
+// Whether what's left is the code of just these bits.
+pub spec fn Decoder.holds(self, bits: Bits) -> Bool {
+  claim if result and bits is :end { @rest.is_empty() }
+
+  is_split(encoding(@interval, bits), @window, @rest)
+}
 
 pub fn Decoder.new(bytes: [u8]) -> Decoder {
+  claim every bits: Bits {
+    if bytes == code_of(bits) { succeeds and result.holds(bits) }
+  }
+
   window = bytes.be32(0) else fail Truncated {}
   Decoder { window, rest: bytes[4..] }
 }
 
 // It has to be given the same chances as the encoder was.
 pub fn Decoder.get(edit self, chance: Chance) -> Bool {
+  claim every bits: Bits {
+    if (old self).holds(bits) and bits is :next(given, bit, rest) and given == chance {
+      succeeds and result == bit and @holds(rest)
+    }
+  }
+
   var interval = @interval
   split = interval.split(chance)
   bit = @window <= split
   interval.narrow(split, bit)
-  while interval.shift() is not none {
+  loop {
+    invariant every bits: Bits {
+      if (old self).holds(bits) and bits is :next(given, put, rest) and given == chance {
+        bit == put and is_split(encoding(interval, rest), @window, @rest)
+      }
+    }
+
+    if interval.shift() is none { break }
     byte = @rest.first() else fail Truncated {}
     @window = (@window <<% 8) | u32(byte)
     @rest = @rest[1..]
