@@ -4,7 +4,7 @@
 // width. Music repeats itself, so the pulses just before are a good guide to both. But a beat is
 // seldom a whole number of frames, and the same note comes out a frame longer or shorter each time.
 // So the longer contexts use *rounded* numbers, in which those count as the same.
-import ./bit_coder { Chance, Decoder, Encoder }
+import ./bit_coder { Decoder, Encoder }
 import ./predictor { Contexts, Kind, Number, Predictor, mix_hash }
 import ./tape { Pulse }
 
@@ -71,17 +71,13 @@ fn History.write(
   number: Number,
   edit encoder: Encoder,
 ) {
-  @remember(predictor.code(kind, @contexts(kind), number, (chance, bit) => {
-    encoder.put(chance, bit)
-    bit
-  }))
+  predictor.write(kind, @contexts(kind), number, edit encoder)
+  @remember(number)
 }
 
 fn History.read(edit self, edit predictor: Predictor, kind: Kind, edit decoder: Decoder) -> Number
     fails Garbled {
-  number = predictor.code(kind, @contexts(kind), 0, (chance, _) => decoder.get(chance)) catch _ {
-    fail Garbled {}
-  }
+  number = predictor.read(kind, @contexts(kind), edit decoder) catch _ { fail Garbled {} }
 
   @remember(number)
   number
