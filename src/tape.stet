@@ -9,13 +9,24 @@ pub data Tape { length: Size, tracks: List<List<Pulse>> }
   where every track in tracks { is_in_order(track, length) }
 
 fn is_in_order(track: [Pulse], length: Size) -> Bool {
+  claim result == is_track(track, length)
+
   var earliest = 0
-  for pulse in track {
+  for at, pulse in track {
+    invariant is_track(track[..at], length)
+      and earliest == if at == 0 { 0 } else { track[at - 1].close + 1 }
+
     if not earliest <= pulse.open < pulse.close < length { return false }
     earliest = pulse.close + 1
   }
 
   true
+}
+
+pub spec fn is_track(track: [Pulse], length: Int) -> Bool {
+  every at, pulse in track {
+    pulse.open < pulse.close < length and (at == 0 or track[at - 1].close < pulse.open)
+  }
 }
 
 // A change of one valve's bit.

@@ -32,6 +32,8 @@ fn wiring(stage: Stage) -> u32 {
 
 pub fn encode(stage: Stage, tape: Tape) -> List<u8> {
   require tape.tracks.size == stage.limbs.size, tape.length <= frames.max_show
+  claim is_file_of(result, stage, tape)
+  claim never panics
 
   var bytes = copy signature.bytes
   bytes.put_le32(wiring(stage))
@@ -42,6 +44,13 @@ pub fn encode(stage: Stage, tape: Tape) -> List<u8> {
 }
 
 pub fn decode(stage: Stage, bytes: [u8]) -> Tape fails Unplayable {
+  claim every saved: Tape {
+    if is_file_of(bytes, stage, saved) { succeeds and result == saved }
+  }
+
+  claim if succeeds { has_true_checksum(bytes) }
+  claim never panics
+
   if not bytes.starts_with(signature) { fail :not_a_tape }
   end = bytes.size - 4
   if end < header_size or bytes.load_le32(end) != crc.crc32(0, bytes[..end]) { fail :damaged }
@@ -54,4 +63,46 @@ pub fn decode(stage: Stage, bytes: [u8]) -> Tape fails Unplayable {
   }
 
   Tape { length, tracks }
+}
+
+// Rule 5. A tape reads back exactly as it was written.
+pub proof fn reads_back(stage: Stage, tape: Tape) {
+  require tape.tracks.size == stage.limbs.size, tape.length <= frames.max_show
+  claim decode(stage, encode(stage, tape)) == tape
+}
+
+// A file that plays is refused, on any stage, once any one of its bytes has changed.
+pub proof fn a_changed_byte_is_refused(
+  stage: Stage,
+  venue: Stage,
+  bytes: [u8],
+  damaged: [u8],
+  at: Size,
+  byte: u8,
+) {
+  require at < bytes.size, byte != bytes[at], damaged == bytes.with_item_at(at, byte)
+  claim if decode(stage, bytes) succeeds { decode(venue, damaged) fails _ }
+
+  end = bytes.size - 4
+  if at < end {
+    crc.crc32_shows_change(0, bytes[..end], at, byte)
+    prove damaged[..end] == bytes[..end].with_item_at(at, byte)
+  } else if end >= 0 {
+    prove damaged[..end] == bytes[..end]
+  }
+}
+
+spec fn has_true_checksum(bytes: [u8]) -> Bool {
+  end = bytes.size - 4
+  end >= header_size and bytes.le32(end) == crc.crc32_of(0, bytes[..end])
+}
+
+spec fn is_file_of(bytes: [u8], stage: Stage, tape: Tape) -> Bool {
+  tape.tracks.size == stage.limbs.size
+    and tape.length <= frames.max_show
+    and has_true_checksum(bytes)
+    and bytes.starts_with(signature)
+    and bytes.le32(5) == wiring(stage)
+    and bytes.le32(9) == u32(tape.length)
+    and bytes[header_size..bytes.size - 4] == track_code.code_of(tape.tracks)
 }
