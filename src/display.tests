@@ -1,3 +1,5 @@
+import random
+import ./player { Player }
 import ./samples { arm, bear }
 
 const wolf = "limb wolf.jaw shut open out 50ms back 50ms hose 0ms air 5ml"
@@ -24,4 +26,19 @@ test "figures that don't fit side by side go below" {
   expect Display.new(stage, 25)
     .draw(Rig.new(stage), 0, false)
     .ends_with("hat\n\nWOLF\n······ jaw\n")
+}
+
+// A crash here would end a show with its limbs out.
+test "any moment of any show can be drawn, in the same number of lines" (seed: u32, columns: u8) {
+  var rng = random.new(seed)
+  stage = samples.random_stage(edit rng)
+  var run = Player.new(stage, samples.random_tape(edit rng, stage.limbs.size))
+  display = Display.new(stage, columns)
+  height = display.draw(run.rig, 0, false).count("\n")
+  while not run.is_finished() {
+    _ = run.step()
+    if rng.chance(0.05) {
+      expect display.draw(run.rig, run.frame, true).count("\n") == height
+    }
+  }
 }
