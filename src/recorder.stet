@@ -14,7 +14,7 @@ import ./trip_log { Trip }
 
 // Deep in a shortage, the rehearsals can swing back and forth. The gestures that are still off the
 // beat after this many are given up, so the rehearsals always end.
-const patience = 8
+const default_patience = 8
 
 // `slots` has an item for each of the script's gestures.
 pub data Recording { tape: Tape, slots: List<Slot> }
@@ -22,7 +22,7 @@ pub data Recording { tape: Tape, slots: List<Slot> }
 // The limbs wouldn't be home within a day.
 pub data TooLong {}
 
-pub fn record(stage: Stage, script: Script) -> Recording {
+pub fn record(stage: Stage, script: Script, patience: Int = default_patience) -> Recording {
   var forecast = Forecast.new(), rehearsals = 0
   var is_starved = List.filled(script.gestures.size, false)
   loop {

@@ -57,6 +57,17 @@ test "once the tank has filled again, an overload has no effect on what follows"
     == drum("tank 1000ml compressor 200ml/s", 8).1.map(trip => trip.open)
 }
 
+// Generated scripts seldom use up the usual patience.
+test "when patience runs out, only the gestures that are still off the beat are given up" {
+  stage = bear("tank 1000ml compressor 200ml/s")
+  show = script.parse(stage, "part a 1/beat\narm x\nplay 100bpm a*8\npause 5s\nplay 100bpm a*3")
+  slots = record(stage, show, patience: 1).slots
+
+  // Each hit leaves the tank 80 ml lower, so the seventh and the eighth land late at first.
+  expect slots.map(slot => if slot is :booked(_) { "x" } else { "." }).join("") == "xxxxxx..xxx"
+  reasons.expect_true_shortages(stage, show, slots)
+}
+
 test "a gesture isn't called too quick after one that was dropped for lack of air" {
   stage = bear("tank 1000ml compressor 200ml/s")
   gestures = script.parse(stage, "part a 3/beat\narm xx.\nplay 100bpm a*20").gestures
