@@ -102,16 +102,7 @@ fn let_go(fidgets: [Fidget], edit run: Player) {
   claim sets_bits(fidgets, run.frame, old run.bits, run.bits)
   claim never panics
 
-  for done, fidget in fidgets {
-    invariant run.bits.size == old run.bits.size
-    invariant every at, each in fidgets {
-      run.bits.get(each.limb) == (run.frame < each.trip.close + Int(at >= done))
-    }
-
-    invariant every limb, bit in run.bits {
-      bit == (old run.bits)[limb] or any each in fidgets { each.limb == limb }
-    }
-
+  for fidget in fidgets {
     if fidget.trip.close == run.frame { run.set_bit(fidget.limb, false) }
   }
 }

@@ -12,10 +12,7 @@ fn is_in_order(track: [Pulse], length: Size) -> Bool {
   claim result == is_track(track, length)
 
   var earliest = 0
-  for at, pulse in track {
-    invariant is_track(track[..at], length)
-      and earliest == if at == 0 { 0 } else { track[at - 1].close + 1 }
-
+  for pulse in track {
     if not earliest <= pulse.open < pulse.close < length { return false }
     earliest = pulse.close + 1
   }

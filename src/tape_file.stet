@@ -84,12 +84,7 @@ pub proof fn a_changed_byte_is_refused(
   claim if decode(stage, bytes) succeeds { decode(venue, damaged) fails _ }
 
   end = bytes.size - 4
-  if at < end {
-    crc.crc32_shows_change(0, bytes[..end], at, byte)
-    prove damaged[..end] == bytes[..end].with_item_at(at, byte)
-  } else if end >= 0 {
-    prove damaged[..end] == bytes[..end]
-  }
+  if at < end { crc.crc32_shows_change(0, bytes[..end], at, byte) }
 }
 
 spec fn has_true_checksum(bytes: [u8]) -> Bool {

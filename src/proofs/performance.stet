@@ -34,7 +34,6 @@ proof fn as_played_is_cued(preview: Preview, played: Tape, cues: [Cue]) {
       }
     }
   } by {
-    prove preview.has_edges_of(played.tracks[limb], limb, frame)
     an_edge_is_cued(played, cues, limb, frame, cylinder.valve)
   }
 }
@@ -257,7 +256,6 @@ proof fn moving_keeps_step(
   draws_add_up(
     switched.cylinders, moved.cylinders, plain.cylinders, next.cylinders, fidgets, stage, now,
   )
-  prove idle.have_air(fidgets, preview, now + 1, moved.tank)
 }
 
 spec fn drawn_by(was: [Cylinder], now: [Cylinder], limb: Int) -> Int {
@@ -306,23 +304,5 @@ proof fn draws_add_up(
       stage,
       now,
     )
-  } else {
-    equal_draws(was, moved, plain, next)
-  }
-}
-
-proof fn equal_draws(was: [Cylinder], moved: [Cylinder], plain: [Cylinder], next: [Cylinder]) {
-  require was.size == moved.size == plain.size == next.size
-  require every limb in 0..was.size { drawn_by(was, moved, limb) == drawn_by(plain, next, limb) }
-  claim rig.air_left(was) - rig.air_left(moved) == rig.air_left(plain) - rig.air_left(next)
-
-  if was.size > 0 {
-    last = was.size - 1
-    prove drawn_by(was, moved, last) == drawn_by(plain, next, last)
-    prove every limb in 0..last {
-      drawn_by(was[..last], moved[..last], limb) == drawn_by(was, moved, limb)
-    }
-
-    equal_draws(was[..last], moved[..last], plain[..last], next[..last])
   }
 }

@@ -14,6 +14,8 @@ proof fn tank_covers_a_frame(
   claim if speed == 0 { air_left(was) == air_left(now) }
 
   draw_is_limited(was, now, stage.limbs, speed)
+
+  // Half a tank holds a stroke of every limb, and the speed falls in proportion below that.
   prove speed * stage.air.tank * 500 <= tank
   prove 2 * speed * stage.limbs.sum(limb => Int(limb.air)) <= speed * stage.air.tank
 }
