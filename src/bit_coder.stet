@@ -66,6 +66,8 @@ pub fn Encoder.put(edit self, chance: Chance, bit: Bool) {
       @bytes + encoding(@interval, rest) == (old self).output(:next(chance, bit, rest))
     }
 
+    decreases u32.max_value() - (@interval.high - @interval.low)
+
     @bytes.push(@interval.shift() else break)
   }
 }

@@ -84,7 +84,6 @@ pub fn Player.step(edit self) -> Int {
   claim never panics except [clock_is_full]
   claim @frame == old @frame + 1 and @length == old @length and @stopped_at == old @stopped_at
   claim @rig.stage == old @rig.stage
-
   claim rig.only_switches(old @rig, @switched) and rig.only_moves(@switched, @rig, result)
 
   // Each bit is what the tape's cues make it. If those bits are safe, every valve follows at once.

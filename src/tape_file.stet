@@ -34,6 +34,7 @@ pub fn encode(stage: Stage, tape: Tape) -> List<u8> {
   require tape.tracks.size == stage.limbs.size, tape.length <= frames.max_show
   claim is_file_of(result, stage, tape)
   claim never panics
+  claim terminates
 
   var bytes = copy signature.bytes
   bytes.put_le32(wiring(stage))
@@ -50,6 +51,7 @@ pub fn decode(stage: Stage, bytes: [u8]) -> Tape fails Unplayable {
 
   claim if succeeds { has_true_checksum(bytes) }
   claim never panics
+  claim terminates
 
   if not bytes.starts_with(signature) { fail :not_a_tape }
   end = bytes.size - 4

@@ -100,6 +100,8 @@ fn read_track(
       }
     }
 
+    decreases length - last_close
+
     period = history.read(edit predictor, :period, edit decoder)
     if period == 0 { return track }
     open = last_open + period
