@@ -5,6 +5,9 @@ SPEC.md is a brief, so these were decided without the owner.
 
 - **Should a gesture that can't make its beat be played late?** It's left out and reported. A late
   stroke looks wrong, and would make the strokes after it late too.
+- **Must a gesture that's short of air be impossible to play?** Not today. One that's been left out
+  isn't tried again, and on generated overloads about two in five of them would have fit, each by
+  itself, at low pressure. Keeping them would take a scheduler that follows the tank as it books.
 - **Do blinks and glances belong on the tape?** The player adds them, so they take no room on it.
 - **How big is "an evening", and "a few dozen kilobytes"?** Taken as up to five hours, and 48 KB.
   A script with no pattern in it can need more. Its tape is still saved, but is reported as too big.
@@ -29,8 +32,6 @@ SPEC.md is a brief, so these were decided without the owner.
   its support's can't land on the same beat.
 - A gesture is only called too quick or blocked because of one that's on the tape, and only if it
   wouldn't fit at working pressure. If it's both, it's called too quick.
-- A gesture that's left out for lack of air isn't tried again, so a badly overloaded compressor
-  loses somewhat more gestures than it has to.
 - During `--watch`, any signal that would end or suspend the program stops the show, even Ctrl-Z. So
   does a picture that can't be written, or that isn't taken within 2 s, and the summary then goes to
   standard error. Without `--watch` nothing moves in real time, so a signal just ends the command.
