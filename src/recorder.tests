@@ -57,6 +57,16 @@ test "once the tank has filled again, an overload has no effect on what follows"
     == drum("tank 1000ml compressor 200ml/s", 8).1.map(trip => trip.open)
 }
 
+test "a singer who needs little air isn't silenced by drum hits that were left out" {
+  stage =
+    bear("tank 1000ml compressor 25ml/s", "limb jaw shut open out 50ms back 50ms hose 0ms air 5ml")
+  slots = record(stage, script.parse(stage, "part a 1/beat\narm x\njaw x\nplay 100bpm a*60")).slots
+
+  // The drum has long since fallen silent, and the jaw uses only 17 ml a second.
+  expect slots.last_items(20).map(slot => if slot is :booked(_) { "x" } else { "." }).join("")
+    == ".x".repeat(10)
+}
+
 // Generated scripts seldom use up the usual patience.
 test "when patience runs out, only the gestures that are still off the beat are given up" {
   stage = bear("tank 1000ml compressor 200ml/s")
