@@ -12,12 +12,17 @@ fn touches(pistons: [Piston], pose: Pose) -> Bool {
   piston.position < piston.stroke or piston.bit == pose.is_out
 }
 
-// Returns each limb's trips. The test fails if limbs collide, if a stroke is cut short, if the tank
-// is overdrawn, or if some limb isn't at rest when the tape ends.
-pub fn play_unguarded(stage: Stage, tape: Tape) -> List<List<Trip>> {
+// Each limb's trips, and the nanoliters that the pistons drew in each frame.
+pub data Run { trips: List<List<Trip>>, draws: List<Int> }
+
+pub fn play_unguarded(stage: Stage, tape: Tape) -> List<List<Trip>> { run(stage, tape).trips }
+
+// The test fails if limbs collide, if a stroke is cut short, if the tank is overdrawn, or if some
+// limb isn't at rest when the tape ends.
+pub fn run(stage: Stage, tape: Tape) -> Run {
   full = stage.air.tank * 1_000_000
   var tank = full, pistons = stage.limbs.map(_ => Piston {})
-  var trips = stage.limbs.map(_ => List<Trip>())
+  var trips = stage.limbs.map(_ => List<Trip>()), draws = List<Int>()
   for frame in 0..tape.length {
     for id, limb in stage.limbs {
       bit = tape.tracks[id].any(pulse => pulse.open <= frame < pulse.close)
@@ -41,11 +46,12 @@ pub fn play_unguarded(stage: Stage, tape: Tape) -> List<List<Trip>> {
     )
 
     speed = min(1000, 2000 * tank / full)
+    var drawn = 0
     for id, limb in stage.limbs {
       edit piston = pistons[id]
       if piston.position == piston.stroke or frame < piston.switched_at + limb.hose { continue }
       position = min(piston.position + speed, piston.stroke)
-      tank -= (position - piston.position) * (limb.air * 1_000_000 / piston.stroke)
+      drawn += (position - piston.position) * (limb.air * 1_000_000 / piston.stroke)
       piston.position = position
       if piston.position == piston.stroke {
         edit trip = trips[id][trips[id].size - 1]
@@ -53,10 +59,11 @@ pub fn play_unguarded(stage: Stage, tape: Tape) -> List<List<Trip>> {
       }
     }
 
-    expect tank >= 0
-    tank = min(full, tank + stage.air.compressor * 10_000)
+    expect drawn <= tank
+    tank = min(full, tank - drawn + stage.air.compressor * 10_000)
+    draws.push(drawn)
   }
 
   expect pistons.all(piston => not piston.bit and piston.position == piston.stroke)
-  trips
+  Run { trips, draws }
 }

@@ -1,5 +1,6 @@
 // A plain model of when a gesture can't be played, even at working pressure. It compares gestures
 // in pairs, keeps no bookings, and calls none of the program's code.
+import ./model { Run }
 import ./schedule { Slot }
 import ./script { Gesture, Script }
 import ./stage { LimbId, Stage }
@@ -84,4 +85,38 @@ pub fn expect_true_shortages(stage: Stage, script: Script, slots: [Slot]) {
     own = needs(stage, gesture.limb, gesture.beat, gesture.release)
     expect own.any(need => is_low[need.open..gesture.beat].has(true))
   }
+}
+
+// Expects a gesture to be called short of air only if the tape that was made has none to spare for
+// it. `run` is what that tape does.
+pub fn expect_no_air_to_spare(stage: Stage, gestures: [Gesture], slots: [Slot], run: Run) {
+  for at, gesture in gestures {
+    if slots[at] is :refused(:short_of_air) {
+      expect would_run_low(stage, needs(stage, gesture.limb, gesture.beat, gesture.release), run)
+    }
+  }
+}
+
+// Whether the tank would be below half while a gesture's air is missing from it, which is from when
+// it sets off until the compressor has made that up. A limb that's still on its way home may be late
+// because of a sag just before, so that counts too.
+fn would_run_low(stage: Stage, own: [Need], run: Run) -> Bool {
+  air = own.sum(need => 2_000_000 * stage.limbs[need.limb].air)
+  open = own.map(need => need.open).min() else panic("a gesture needs its own limb")
+  home = own.map(need => need.home).max() else panic("a gesture needs its own limb")
+  returning = run.trips.join([]).filter(trip => trip.close < open < trip.home)
+  since = returning.map(trip => trip.close).min() else open
+
+  full = 1_000_000 * stage.air.tank
+  refill = 10_000 * stage.air.compressor
+  var as_played = full, with_gesture = full
+  for frame, drawn in run.draws {
+    if open <= frame <= home { with_gesture = as_played - air }
+    matters = since <= frame <= home or with_gesture < as_played
+    if matters and 2 * with_gesture < full { return true }
+    as_played = min(full, as_played - drawn + refill)
+    with_gesture = min(full, with_gesture - drawn + refill)
+  }
+
+  false
 }

@@ -114,3 +114,13 @@ test "on any stage, a tape is safe with no interlock, and what's booked lands on
   reasons.expect_true_reasons(stage, script.gestures, recording.slots)
   reasons.expect_true_shortages(stage, script, recording.slots)
 }
+
+test "a gesture is only short of air if the tape that was made has none to spare" (seed: u32) {
+  var rng = random.new(seed)
+  stage = samples.random_stage(edit rng, "tank 1200ml compressor {rng.between(10, 200)}ml/s")
+  script = samples.random_medley(edit rng, stage.limbs.size)
+  Recording { tape, slots } = record(stage, script)
+  reasons.expect_no_air_to_spare(stage, script.gestures, slots, model.run(stage, tape))
+  reasons.expect_true_reasons(stage, script.gestures, slots)
+  reasons.expect_true_shortages(stage, script, slots)
+}

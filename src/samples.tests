@@ -82,3 +82,18 @@ pub fn random_script(edit rng: random.Rng, limbs: Size) -> Script {
 
   Script { length: beat + 300, gestures }
 }
+
+// Returns several random scripts, one after another.
+pub fn random_medley(edit rng: random.Rng, limbs: Size) -> Script {
+  var gestures = List<Gesture>(), length = 0
+  for _ in 0..rng.between(1, 6) {
+    song = random_script(edit rng, limbs)
+    gestures.append(song.gestures.map(gesture => {
+      Gesture { ..gesture, beat: length + gesture.beat, release: length + gesture.release }
+    }))
+
+    length += song.length
+  }
+
+  Script { length, gestures }
+}
