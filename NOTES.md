@@ -6,8 +6,9 @@ SPEC.md is a brief, so these were decided without the owner.
 - **Should a gesture that can't make its beat be played late?** It's left out and reported. A late
   stroke looks wrong, and would make the strokes after it late too.
 - **Must a gesture that's short of air be impossible to play?** Not today. One that's been left out
-  isn't tried again, and on generated overloads about two in five of them would have fit, each by
-  itself, at low pressure. Keeping them would take a scheduler that follows the tank as it books.
+  is only brought back if that keeps the tank at least half full. On generated overloads about one
+  in three of the rest would have fit, each by itself, at low pressure. Keeping them would take a
+  scheduler that follows the tank as it books, and would mean more slow strokes.
 - **Do blinks and glances belong on the tape?** The player adds them, so they take no room on it.
 - **How big is "an evening", and "a few dozen kilobytes"?** Taken as up to five hours, and 48 KB.
   A script with no pattern in it can need more. Its tape is still saved, but is reported as too big.
@@ -26,7 +27,8 @@ SPEC.md is a brief, so these were decided without the owner.
 - A gesture is on the beat if it lands in its frame or the one before. Only low pressure makes it early.
 - A tape begins with a count-in of whole seconds, enough for any limb to make the first beat. All
   times, including `--stop-at`, are counted from the start of the tape.
-- When two gestures don't both fit, the earlier beat wins, and in a tie the earlier line.
+- When two gestures don't both fit, the earlier beat wins, and in a tie the earlier line. That doesn't
+  go for air: a gesture may be left out because a later one needs it.
 - A support stays out between gestures if it has no time to go home, and its own gesture may be held
   longer than the script says. It's never brought out early for its own gesture, so a gesture and
   its support's can't land on the same beat.

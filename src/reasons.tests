@@ -98,8 +98,8 @@ pub fn expect_no_air_to_spare(stage: Stage, gestures: [Gesture], slots: [Slot], 
 }
 
 // Whether the tank would be below half while a gesture's air is missing from it, which is from when
-// it sets off until the compressor has made that up. A limb that's still on its way home may be late
-// because of a sag just before, so that counts too.
+// it sets off until the compressor has made that up. A limb that's still on its way home may be
+// late because of a sag just before, so that counts too.
 fn would_run_low(stage: Stage, own: [Need], run: Run) -> Bool {
   air = own.sum(need => 2_000_000 * stage.limbs[need.limb].air)
   open = own.map(need => need.open).min() else panic("a gesture needs its own limb")

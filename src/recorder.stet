@@ -3,11 +3,16 @@
 // How early a valve has to open depends on the pressure, which depends on when the valves open. So
 // the first schedule assumes working pressure, and each later one allows for the pressure that the
 // last rehearsal really had, until every gesture that's booked lands on its beat.
+//
+// That drops too much of an overload, since each gesture is judged by a rehearsal that still had
+// the others that were dropped with it. So those that the tape has air for are then brought back,
+// and it's rehearsed again.
 import ./forecast { Forecast }
 import ./frames
 import ./player { Player }
 import ./schedule { Schedule, Slot }
 import ./script { Gesture, Script }
+import ./spare_air { SpareAir }
 import ./stage { Stage }
 import ./tape { Tape }
 import ./trip_log { Trip }
@@ -16,6 +21,9 @@ import ./trip_log { Trip }
 // beat after this many are given up, so the rehearsals always end.
 const default_patience = 8
 
+// A gesture is brought back at most this often, so that ends too. Once is nearly always enough.
+const max_returns = 8
+
 // `slots` has an item for each of the script's gestures.
 pub data Recording { tape: Tape, slots: List<Slot> }
 
@@ -23,8 +31,27 @@ pub data Recording { tape: Tape, slots: List<Slot> }
 pub data TooLong {}
 
 pub fn record(stage: Stage, script: Script, patience: Int = default_patience) -> Recording {
-  var forecast = Forecast.new(), rehearsals = 0
+  var forecast = Forecast.new(), patience_left = patience
   var is_starved = List.filled(script.gestures.size, false)
+  var returns = List.filled(script.gestures.size, u8(0))
+  loop {
+    recording = rehearse(stage, script, patience_left, edit forecast, edit is_starved)
+    if not bring_back(stage, script, recording, edit is_starved, edit returns) { return recording }
+
+    // With the same patience, a swing would end the same way, and drop the same gestures again.
+    patience_left = max(patience_left - 1, 1)
+  }
+}
+
+// Returns a tape on which every gesture that's booked lands on its beat.
+fn rehearse(
+  stage: Stage,
+  script: Script,
+  patience: Int,
+  edit forecast: Forecast,
+  edit is_starved: [Bool],
+) -> Recording {
+  var rehearsals = 0
   loop {
     Recording { tape, slots } = plan(stage, script, forecast, edit is_starved)
     var run = Player.new(stage, tape)
@@ -48,8 +75,8 @@ pub fn record(stage: Stage, script: Script, patience: Int = default_patience) ->
   }
 }
 
-// A gesture that's been short of air once stays out, or the air that it saved would let it back in,
-// and the rehearsals would go round in circles. Whether one is too quick or blocked is decided anew
+// A gesture that's been short of air stays out, or the air that it saved would let it back in, and
+// the rehearsals would go round in circles. Whether one is too quick or blocked is decided anew
 // each time, at working pressure, since the gesture that was in its way may have been dropped.
 fn plan(stage: Stage, script: Script, forecast: Forecast, edit is_starved: [Bool]) -> Recording {
   working_pressure = Forecast.new()
@@ -68,6 +95,40 @@ fn plan(stage: Stage, script: Script, forecast: Forecast, edit is_starved: [Bool
   }
 
   Recording { tape: player.tape_of(real.trips(), script.length), slots }
+}
+
+// Starves every gesture but those on the tape and those that its spare air covers, and returns
+// whether it covers any. One that comes back wins over a later one that's in its way.
+fn bring_back(
+  stage: Stage,
+  script: Script,
+  recording: Recording,
+  edit is_starved: [Bool],
+  edit returns: [u8],
+) -> Bool {
+  if not recording.slots.has(:refused(:short_of_air)) { return false }
+  working_pressure = Forecast.new()
+  var ideal = Schedule.new(stage, working_pressure), spare = SpareAir.new(stage, recording.tape)
+  var has_more = false
+  for at, gesture in script.gestures {
+    is_on_tape = recording.slots[at] is :booked(_)
+    is_starved[at] = true
+    if ideal.refusal(gesture) is not none {
+      if is_on_tape { spare.refund(gesture) }
+      continue
+    }
+
+    if not is_on_tape {
+      if returns[at] == max_returns or not spare.spend_on(gesture) { continue }
+      returns[at] += 1
+      has_more = true
+    }
+
+    is_starved[at] = false
+    _ = ideal.book(gesture)
+  }
+
+  has_more
 }
 
 // Returns the positions of the gestures that were booked, and didn't land on their beats.

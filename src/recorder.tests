@@ -31,7 +31,7 @@ test "hits that the compressor can't keep up with are refused, and the rest are 
   expect recording.slots.all(slot => slot is :booked(_) | :refused(:short_of_air))
 
   // In a minute there's air for 60 hits, and a few more from the tank.
-  expect trips.size == 54
+  expect trips.size == 62
 }
 
 test "a hit is dropped only if the compressor can't keep up, and then no more than an even share" {
@@ -115,12 +115,22 @@ test "on any stage, a tape is safe with no interlock, and what's booked lands on
   reasons.expect_true_shortages(stage, script, recording.slots)
 }
 
-test "a gesture is only short of air if the tape that was made has none to spare" (seed: u32) {
-  var rng = random.new(seed)
-  stage = samples.random_stage(edit rng, "tank 1200ml compressor {rng.between(10, 200)}ml/s")
-  script = samples.random_medley(edit rng, stage.limbs.size)
+fn expect_true_refusals(stage: Stage, script: Script) {
   Recording { tape, slots } = record(stage, script)
   reasons.expect_no_air_to_spare(stage, script.gestures, slots, model.run(stage, tape))
   reasons.expect_true_reasons(stage, script.gestures, slots)
   reasons.expect_true_shortages(stage, script, slots)
+}
+
+test "a gesture is only short of air if the tape that was made has none to spare" (seed: u32) {
+  var rng = random.new(seed)
+  stage = samples.random_stage(edit rng, "tank 1200ml compressor {rng.between(10, 200)}ml/s")
+  expect_true_refusals(stage, samples.random_medley(edit rng, stage.limbs.size))
+}
+
+// About one generated show in 5,000 is like these.
+test "a gesture that's brought back isn't lost because the rehearsals swing" {
+  var rng = random.new(each(135_277, 176_439, 189_408, 199_934))
+  stage = samples.random_stage(edit rng)
+  expect_true_refusals(stage, samples.random_medley(edit rng, stage.limbs.size))
 }

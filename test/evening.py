@@ -67,6 +67,15 @@ assert len(kinds) > 100_000 and len(kinds) - kinds.count("on the beat") < 50
 played = band("play", STAGE, "evening.tape")
 assert played.returncode == 0 and recorded.stdout.endswith(played.stdout), played.stdout
 
+# For four hours without a pause, this chorus asks a little more than the compressor can give.
+with open(os.path.join(HERE, "..", "examples", "birthday.show")) as file:
+    parts = file.read().split("\nplay ")[0]
+with open("chorus.show", "w") as file:
+    file.write(parts + "\nplay 120bpm chorus*3600\n")
+totals = band("record", STAGE, "chorus.show", "--problems").stdout.splitlines()[-5]
+counts = re.fullmatch(r"Gestures: (\d+) on the beat, (\d+) short of air", totals)
+assert counts and int(counts[2]) < int(counts[1]) / 10, totals
+
 # Noise can't be compressed, so its tape is reported as too big.
 with open("noise.show", "w") as file:
     notes = ("x" + "-" * rng.randrange(8) + "." * rng.randrange(10, 18) for _ in range(80_000))
