@@ -5,16 +5,16 @@ import ./schedule { Slot }
 import ./script { Gesture, Script }
 import ./stage { LimbId, Stage }
 
-// A gesture can't do without this limb being away from rest from `open` to `home`, and fully out by
-// `land`.
-data Need { limb: LimbId, open: Int, land: Int, home: Int }
+// A gesture can't do without this limb being away from rest from `open` to `home`, and fully out
+// from `land` to `close`.
+data Need { limb: LimbId, open: Int, land: Int, close: Int, home: Int }
 
 // The limb's own need comes first, and then those of its supports and theirs.
 fn needs(stage: Stage, limb: LimbId, land: Int, close: Int) -> List<Need> {
   hardware = stage.limbs[limb]
   open = land - hardware.out - hardware.hose
   home = close + hardware.hose + hardware.back
-  var found: List<Need> = [Need { limb, open, land, home }]
+  var found: List<Need> = [Need { limb, open, land, close, home }]
   for clash in stage.clashes {
     if clash.first.limb == limb and not clash.second.is_out {
       found.append(needs(stage, clash.second.limb, open, home))
@@ -63,21 +63,28 @@ pub fn expect_true_reasons(stage: Stage, gestures: [Gesture], slots: [Slot]) {
 }
 
 // Expects a gesture to be called short of air only where the script would take the tank below half.
-// Each trip that the script calls for is taken to draw all of its air as it sets off.
+// Each stroke that the script calls for is taken to draw all of its air as it sets off, and the
+// compressor only begins to make that up once it has arrived.
 pub fn expect_true_shortages(stage: Stage, script: Script, slots: [Slot]) {
-  var demand = List.filled(script.length, 0)  // In hundredths of a milliliter, like the tank.
+  // These are in hundredths of a milliliter, like the tank.
+  var setting_off = List.filled(script.length, 0), arriving = List.filled(script.length, 0)
   for at, gesture in script.gestures {
     if slots[at] is not :booked(_) | :refused(:short_of_air) { continue }
     for need in needs(stage, gesture.limb, gesture.beat, gesture.release) {
-      demand[need.open] += 200 * stage.limbs[need.limb].air
+      for (start, end) in [(need.open, need.land), (need.close, need.home)] {
+        setting_off[start] += 100 * stage.limbs[need.limb].air
+        arriving[end] += 100 * stage.limbs[need.limb].air
+      }
     }
   }
 
   full = 100 * stage.air.tank
-  var tank = full, is_low = List<Bool>()
-  for drawn in demand {
-    is_low.push(2 * (tank - drawn) < full)
-    tank = min(full, tank - drawn + stage.air.compressor)
+  var tank = full, under_way = 0, is_low = List<Bool>()
+  for frame in 0..script.length {
+    under_way += setting_off[frame]
+    is_low.push(2 * (tank - under_way) < full)
+    under_way -= arriving[frame]
+    tank = min(full, tank - arriving[frame] + stage.air.compressor)
   }
 
   for at, gesture in script.gestures {

@@ -122,11 +122,17 @@ fn expect_true_refusals(stage: Stage, script: Script) {
   reasons.expect_true_shortages(stage, script, slots)
 }
 
-test "a gesture is only short of air if the tape that was made has none to spare" (seed: u32) {
+fn try_overload(seed: Int) {
   var rng = random.new(seed)
   stage = samples.random_stage(edit rng, "tank 1200ml compressor {rng.between(10, 200)}ml/s")
   expect_true_refusals(stage, samples.random_medley(edit rng, stage.limbs.size))
 }
+
+test "a gesture is only short of air if the tape that was made has none to spare" (seed: u32) {
+  try_overload(seed)
+}
+
+test "a shortage can come from the stroke that ends a long hold" { try_overload(1_003_353) }
 
 // About one generated show in 5,000 is like these.
 test "a gesture that's brought back isn't lost because the rehearsals swing" {
