@@ -62,14 +62,32 @@ pub fn expect_true_reasons(stage: Stage, gestures: [Gesture], slots: [Slot]) {
   }
 }
 
+// Returns whether each gesture would be played if the air never ran short.
+fn played_with_endless_air(stage: Stage, gestures: [Gesture]) -> List<Bool> {
+  var played = List<List<Need>>(), is_played = List<Bool>()
+  for gesture in gestures {
+    own = needs(stage, gesture.limb, gesture.beat, gesture.release)
+    fits = not played.any(earlier => {
+      (earlier[0].limb == gesture.limb and earlier[0].home > own[0].open)
+        or is_in_the_way(stage, earlier, own)
+    })
+
+    is_played.push(fits)
+    if fits { played.push(own) }
+  }
+
+  is_played
+}
+
 // Expects a gesture to be called short of air only where the script would take the tank below half.
 // Each stroke that the script calls for is taken to draw all of its air as it sets off, and the
 // compressor only begins to make that up once it has arrived.
 pub fn expect_true_shortages(stage: Stage, script: Script, slots: [Slot]) {
   // These are in hundredths of a milliliter, like the tank.
   var setting_off = List.filled(script.length, 0), arriving = List.filled(script.length, 0)
+  is_wanted = played_with_endless_air(stage, script.gestures)
   for at, gesture in script.gestures {
-    if slots[at] is not :booked(_) | :refused(:short_of_air) { continue }
+    if not is_wanted[at] and slots[at] is not :booked(_) | :refused(:short_of_air) { continue }
     for need in needs(stage, gesture.limb, gesture.beat, gesture.release) {
       for (start, end) in [(need.open, need.land), (need.close, need.home)] {
         setting_off[start] += 100 * stage.limbs[need.limb].air
@@ -87,10 +105,12 @@ pub fn expect_true_shortages(stage: Stage, script: Script, slots: [Slot]) {
     tank = min(full, tank - arriving[frame] + stage.air.compressor)
   }
 
+  // A sag just before a gesture sets off can keep a limb from getting home in time for it.
+  longest_return = stage.limbs.map(limb => limb.hose + limb.back).max() else 0
   for at, gesture in script.gestures {
     if slots[at] is not :refused(:short_of_air) { continue }
     own = needs(stage, gesture.limb, gesture.beat, gesture.release)
-    expect own.any(need => is_low[need.open..gesture.beat].has(true))
+    expect own.any(need => is_low[max(need.open - longest_return, 0)..gesture.beat].has(true))
   }
 }
 

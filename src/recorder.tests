@@ -134,6 +134,12 @@ test "a gesture is only short of air if the tape that was made has none to spare
 
 test "a shortage can come from the stroke that ends a long hold" { try_overload(1_003_353) }
 
+test "a shortage can come from a gesture that then loses its place" {
+  try_overload(each(1_028_449, 3_011_490))
+}
+
+test "a shortage can come from a limb that's slow to get home" { try_overload(3_049_988) }
+
 // About one generated show in 5,000 is like these.
 test "a gesture that's brought back isn't lost because the rehearsals swing" {
   var rng = random.new(each(135_277, 176_439, 189_408, 199_934))
