@@ -189,6 +189,23 @@ test "a signal sends the limbs home in a safe order before the program ends" wit
   })
 }
 
+test "a flood of signals doesn't hurry the limbs home" with scenarios {
+  with_band(() => {
+    _ = run_command("record bear bow -o tape")
+    process = start_command("play bear tape --watch", has_terminal: true)
+    _ = tasks.sleep(5s)
+
+    // The hat and the head take 400 ms to get home.
+    for _ in 0..300 {
+      expect process.exit_code() is none
+      process.signal(:int)
+      _ = tasks.sleep(1ms)
+    }
+
+    expect process.wait_for_exit(1s) == 130 and lists_safe_stop(process.terminal_output())
+  })
+}
+
 test "resizing the terminal doesn't stop the show" with scenarios {
   with_band(() => {
     _ = run_command("record bear bow -o tape")
