@@ -37,6 +37,7 @@ SPEC.md is a brief, so these were decided without the owner.
 - During `--watch`, any signal that would end or suspend the program stops the show, even Ctrl-Z. So
   does a picture that can't be written, or that isn't taken within 2 s, and the summary then goes to
   standard error. Without `--watch` nothing moves in real time, so a signal just ends the command.
+- A watched show keeps to the clock, and so does its stop. A slow terminal gets fewer pictures.
 - A stroke is never reversed halfway, even by a stop.
 - An idle gesture comes at half to one and a half times its interval, or later if there's no room or
   no spare air. It keeps half a second away from its own limb's scripted moves, but the rest of the

@@ -41,9 +41,9 @@ pub fn watch(edit show: Performance, stop_frame: Int?) fails io.Error {
         show.stop()
       }
 
-      for _ in 0..frames_per_picture {
-        if not show.is_finished() { show.step_or_stop(stop_frame) }
-      }
+      // The show follows the clock, so a slow reader gets fewer pictures.
+      now = frames.at(Clock.monotonic() - start)
+      while show.run.frame < now and not show.is_finished() { show.step_or_stop(stop_frame) }
     },
   )
 
