@@ -55,6 +55,10 @@ test "a clash is an obstacle to each out pose in it" {
   expect stage.obstacles(2).is_empty()
 }
 
+test "a comment that ends with a carriage return doesn't swallow the clash below it" {
+  expect parse(three_limbs([]) + "# They'd collide.\rclash a out b out\r").clashes.size == 1
+}
+
 test "a support's own supports come after it" {
   stage = parse(three_limbs(["a out c in", "b in c out"]))
   expect stage.supports == [[2, 1], [], [1]]
