@@ -47,6 +47,16 @@ test "comments and blank lines are skipped, but still counted" {
   expect lines("\u{feff}# hello\n\n a\tb # c\r\n") == [Line { number: 3, words: ["a", "b"] }]
 }
 
+test "each line is read by itself, however the lines end" (choices: List<(u8, u8)>) {
+  var text = "", expected = List<Line>()
+  for at, (content, ending) in choices {
+    text += ["a b", "a b # c", "# c", " "][content % 4] + ["\n", "\r\n", "\r"][ending % 3]
+    if content % 4 < 2 { expected.push(Line { number: at + 1, words: ["a", "b"] }) }
+  }
+
+  expect lines(text) == expected
+}
+
 test "a time is rounded up to whole frames" {
   line = Line { number: 1, words: [] }
   expect ["0ms", "1ms", "10ms", "95ms", "4s", "2m"].map(word => line.duration(word, 0s, 2m))
