@@ -48,5 +48,6 @@ SPEC.md is a brief, so these were decided without the owner.
   can't hold two strokes of every limb, or if its compressor can't fill the tank in an hour.
 - A show lasts at most a day. Travel times, hose delays and idle holds are at most 10 s, amounts of
   air at most 1,000 liters, tempos at most 1,000 bpm, and a step is no shorter than a frame.
+- A line of a stage or a script ends with LF, CR LF or CR.
 - A limb is declared before any clash or idle line that names it, and a part before it's played.
   A limb named `part`, `play` or `pause` can't be scripted.

@@ -6,10 +6,12 @@ pub data Mistake { line: Int?, message: Text }
 
 pub data Line { number: Int, words: List<Str> }
 
-// Returns the lines that have any words. A comment runs from a # to the end of its line.
+// Returns the lines that have any words. A comment runs from a # to the end of its line, which
+// is an LF, a CR or both.
 pub fn lines(text: Str) -> List<Line> {
   var found = List<Line>()
-  for index, line in text.trim_prefix("\u{feff}").lines() {
+  all_lines = text.trim_prefix("\u{feff}").lines().flat_map(line => line.split('\r').list())
+  for index, line in all_lines {
     words = line.cut('#').0.words().list()
     if not words.is_empty() { found.push(Line { number: index + 1, words }) }
   }
