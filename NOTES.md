@@ -11,7 +11,10 @@ SPEC.md is a brief, so these were decided without the owner.
   scheduler that follows the tank as it books, and would mean more slow strokes.
 - **Do blinks and glances belong on the tape?** The player adds them, so they take no room on it.
 - **How big is "an evening", and "a few dozen kilobytes"?** Taken as up to five hours, and 48 KB.
-  A script with no pattern in it can need more. Its tape is still saved, but is reported as too big.
+  A script with no pattern in it can need more, and so can one that overloads the compressor all
+  evening, since that makes its timing uneven. Its tape is still saved, but is reported as too big.
+- **Should a gesture and its support's be able to land on the same beat?** Today the later line is
+  blocked. The support could be brought out early instead, but its own gesture would be off the beat.
 
 ## Rules that must always hold
 1. Two limbs are never in poses that collide, even while they travel.
@@ -24,7 +27,9 @@ SPEC.md is a brief, so these were decided without the owner.
 
 ## Other rules
 - A frame of tape is 10 ms. A stage's times are rounded up to whole frames, and beats to the nearest.
-- A gesture is on the beat if it lands in its frame or the one before. Only low pressure makes it early.
+- A stroke's air is rounded down, by less than 0.1 ml for each second that it takes.
+- A gesture is on the beat if it lands in its frame or the one before. It's only early if its
+  valve was timed for low pressure.
 - A tape begins with a count-in of whole seconds, enough for any limb to make the first beat. All
   times, including `--stop-at`, are counted from the start of the tape.
 - When two gestures don't both fit, the earlier beat wins, and in a tie the earlier line. That doesn't
@@ -34,9 +39,10 @@ SPEC.md is a brief, so these were decided without the owner.
   its support's can't land on the same beat.
 - A gesture is only called too quick or blocked because of one that's on the tape, and only if it
   wouldn't fit at working pressure. If it's both, it's called too quick.
-- During `--watch`, any signal that would end or suspend the program stops the show, even Ctrl-Z. So
-  does a picture that can't be written, or that isn't taken within 2 s, and the summary then goes to
-  standard error. Without `--watch` nothing moves in real time, so a signal just ends the command.
+- During `--watch`, a signal that would end or suspend the program stops the show, even Ctrl-Z, apart
+  from those that README.md lists. So does a picture that can't be written, or that isn't taken
+  within 2 s, and the summary then goes to standard error. Without `--watch` nothing moves in real
+  time, so a signal just ends the command.
 - A watched show keeps to the clock, and so does its stop. A slow terminal gets fewer pictures.
 - A stroke is never reversed halfway, even by a stop.
 - An idle gesture comes at half to one and a half times its interval, or later if there's no room or
