@@ -1,29 +1,21 @@
 # Notes
 
 ## Open questions
-SPEC.md is a brief, so these were decided without the owner.
-
-- **Should a gesture that can't make its beat be played late?** It's left out and reported. A late
-  stroke looks wrong, and would make the strokes after it late too.
-- **Must a gesture that's short of air be impossible to play?** Not today. One that's been left out
-  is only brought back if that keeps the tank at least half full. On generated overloads about one
-  in three of the rest would have fit, each by itself, at low pressure. Keeping them would take a
-  scheduler that follows the tank as it books, and would mean more slow strokes.
-- **Do blinks and glances belong on the tape?** The player adds them, so they take no room on it.
-- **How big is "an evening", and "a few dozen kilobytes"?** Taken as up to five hours, and 48 KB.
-  A script with no pattern in it can need more, and so can one that overloads the compressor all
-  evening, since that makes its timing uneven. Its tape is still saved, but is reported as too big.
-- **Should a gesture and its support's be able to land on the same beat?** Today the later line is
-  blocked. The support could be brought out early instead, but its own gesture would be off the beat.
+None.
 
 ## Rules that must always hold
 1. Two limbs are never in poses that collide, even while they travel.
-2. A gesture lands on its beat, or the report says that it didn't, and why. One that's too quick
-   for its cylinder is always reported.
-3. A blink or a glance never delays a scripted gesture, by being in its way or by using its air.
+2. A gesture lands on its beat, or the report says that it didn't, with a true reason. One that's
+   too quick for its cylinder is always reported.
+3. A blink or a glance never delays a scripted gesture of any rank, by being in its way or by using
+   its air.
 4. Whenever the show is stopped, every limb gets back to rest, in an order that keeps rule 1.
 5. A tape plays back exactly the bits that were recorded, and a damaged one is refused.
-6. An evening's tape fits in a few dozen kilobytes.
+6. An evening's tape fits in 48 KB, or else it's saved and reported as too big. An evening is five
+   hours.
+7. A gesture that would land if every gesture of a lower rank were erased lands with them there too,
+   on the stage that it's recorded for, with any air.
+8. With enough air, no gesture is left out that would fit with those on the tape.
 
 ## Other rules
 - A frame of tape is 10 ms. A stage's times are rounded up to whole frames, and beats to the nearest.
@@ -32,13 +24,23 @@ SPEC.md is a brief, so these were decided without the owner.
   valve was timed for low pressure.
 - A tape begins with a count-in of whole seconds, enough for any limb to make the first beat. All
   times, including `--stop-at`, are counted from the start of the tape.
-- When two gestures don't both fit, the earlier beat wins, and in a tie the earlier line. That doesn't
-  go for air: a gesture may be left out because a later one needs it.
+- When two gestures don't both fit, the higher rank wins, then the earlier beat, and then the earlier
+  line. The other is left out whole, and is in nobody's way. It's never played late or shortened.
+- With enough air, the tape is the one that the gestures on it would make if they were all plain.
+- Lower ranks give up their air first, however much earlier they come. Within a rank, a gesture may
+  be left out because a later one needs its air.
+- A gesture is only called short of air if it would take the finished tape's tank below half. It
+  needn't be impossible to play.
 - A support stays out between gestures if it has no time to go home, and its own gesture may be held
   longer than the script says. It's never brought out early for its own gesture, so a gesture and
   its support's can't land on the same beat.
-- A gesture is only called too quick or blocked because of one that's on the tape, and only if it
-  wouldn't fit at working pressure. If it's both, it's called too quick.
+- A gesture is only called too quick or blocked because of an earlier one that's on the tape, of its
+  own rank or a higher one, and only if it wouldn't fit at working pressure. If it's both, it's
+  called too quick. If it's neither, it gave way if it would cost a later one of a higher rank its
+  beat at working pressure, and the first of those is named.
+- An ornament that's left off the tape doesn't make the exit code 1. One that's on the tape and
+  isn't on the beat does.
+- Blinks and glances stay off the tape. The player adds them.
 - During `--watch`, a signal that would end or suspend the program stops the show, even Ctrl-Z, apart
   from those that README.md lists. So does a picture that can't be written, or that isn't taken
   within 2 s, and the summary then goes to standard error. Without `--watch` nothing moves in real
