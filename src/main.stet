@@ -96,7 +96,7 @@ fn record(stage_file: cli.File, script_file: cli.File, options: Record) -> u8 {
   io.with_stdout(add => {
     for at, gesture in show.gestures {
       outcome = report.outcome(gesture, recording.slots[at], trips[gesture.limb])
-      timings.count(outcome)
+      timings.count(gesture.rank, outcome)
       if not (options.problems and outcome is :on_beat(_)) { add(timings.line(gesture, outcome)) }
     }
 

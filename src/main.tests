@@ -95,6 +95,34 @@ test "on a worn stage, the report shows what lands late" with scenarios {
   })
 }
 
+test "an ornament that's left out is listed, but the exit code is 0" with scenarios {
+  with_band(() => {
+    write_file("show", "part a 4/beat\narm X o . .\nplay 60bpm a")
+    result = run_command("record bear show --problems")
+    expect result.exit_code == 0
+      and result.stdout.lines()[..4] == [
+        "0:00:01.25  line 2     arm down    too quick: its cylinder needs 110 ms more",
+        "Gestures: 1 on the beat, 1 too quick",
+        "Accents: 1 of 1 on the beat",
+        "Ornaments: 0 of 1 on the beat",
+      ]
+  })
+}
+
+test "on a worn stage, a late ornament isn't counted, and the exit code is 1" with scenarios {
+  with_band(() => {
+    write_file("show", "part a 1/beat\narm o- .\nhead .. X\nplay 60bpm a")
+    write_file("slow", bear.replace("out 100ms back 200ms", "out 120ms back 200ms"))
+    result = run_command("record bear show --worn slow --problems")
+    expect result.exit_code == 1 and result.stdout.contains("Interlock: 0 moves held back")
+    expect result.stdout.lines()[1..4] == [
+      "Gestures: 1 off the beat, 1 on the beat",
+      "Accents: 1 of 1 on the beat",
+      "Ornaments: 0 of 1 on the beat",
+    ]
+  })
+}
+
 test "a mistake in a file is refused, with its place" with scenarios {
   with_band(() => {
     write_file("empty", "")

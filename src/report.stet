@@ -5,7 +5,7 @@ import ./player { Player }
 import ./recorder
 import ./rig
 import ./schedule { Refusal, Slot }
-import ./script { Gesture }
+import ./script { Gesture, Rank }
 import ./stage { LimbId, Stage }
 import ./tape_file
 import ./trip_log { Trip }
@@ -33,11 +33,30 @@ pub fn outcome(gesture: Gesture, slot: Slot, trips: [Trip]) -> Outcome {
   }
 }
 
+// Whether an outcome makes the exit code 1.
+fn is_problem(rank: Rank, outcome: Outcome) -> Bool {
+  // Whatever its rank, a gesture that's on the tape has to be on the beat.
+  claim if outcome is :off_beat(_) | :missed { result }
+
+  // Only an ornament can be left out without that being a problem.
+  claim if outcome is :left_out(_) { result == (rank != :ornament) }
+  claim if outcome is :on_beat(_) { not result }
+
+  match outcome {
+    :on_beat(_) => false
+    :off_beat(_) | :missed => true
+    :left_out(_) => rank != :ornament
+  }
+}
+
+data Tally { on_beat: Int = 0, total: Int = 0 }
+
 // Writes a line for each gesture, and counts them as it goes.
 pub type Report {
   stage: read Stage,
   labels: List<Text>,  // Each limb's name and out pose, padded to one width.
   counts: Map<Text, Int> = Map(),
+  tallies: Map<Rank, Tally> = Map(),
   pub readonly problems: Int = 0,
 }
 
@@ -47,9 +66,13 @@ pub fn Report.new(stage: Stage) -> Report {
   Report { stage, labels: labels.map(label => label.pad_end(width)) }
 }
 
-pub fn Report.count(edit self, outcome: Outcome) {
+pub fn Report.count(edit self, rank: Rank, outcome: Outcome) {
   @counts.increment(kind(outcome))
-  if outcome is not :on_beat(_) { @problems += 1 }
+  if is_problem(rank, outcome) { @problems += 1 }
+
+  edit tally = @tallies.get_or_insert(rank, Tally {})
+  tally.total += 1
+  if outcome is :on_beat(_) { tally.on_beat += 1 }
 }
 
 table kind(outcome: Outcome) -> Str {
@@ -86,7 +109,13 @@ fn ms(frame_count: Int) -> Text { "{frame_count * frames.ms_each} ms" }
 
 pub fn Report.totals(self) -> Text {
   if @counts.is_empty() { return "Gestures: none\n" }
-  "Gestures: {@counts.map((kind, count) => "{count} {kind}").join(", ")}\n"
+  kinds = @counts.map((kind, count) => "{count} {kind}").join(", ")
+  "Gestures: {kinds}\n{@tally_line("Accents", :accent)}{@tally_line("Ornaments", :ornament)}"
+}
+
+fn Report.tally_line(self, title: Str, rank: Rank) -> Text {
+  tally = @tallies.get(rank) else return ""
+  "{title}: {tally.on_beat} of {tally.total} on the beat\n"
 }
 
 pub fn tape_size(length: Size, size: Size) -> Text {

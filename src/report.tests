@@ -41,10 +41,21 @@ test "the totals count each kind of outcome" {
   stage = bear()
   var report = Report.new(stage)
   expect report.totals() == "Gestures: none\n"
-  report.count(:on_beat(Trip { open: 1 }))
-  report.count(:missed)
-  report.count(:missed)
+  report.count(:plain, :on_beat(Trip { open: 1 }))
+  report.count(:plain, :missed)
+  report.count(:plain, :missed)
   expect report.totals() == "Gestures: 1 on the beat, 2 missed\n" and report.problems == 2
+}
+
+test "accents and then ornaments are counted, if the show has any" {
+  stage = bear()
+  var report = Report.new(stage)
+  report.count(:ornament, :left_out(:short_of_air))
+  expect report.totals() == "Gestures: 1 short of air\nOrnaments: 0 of 1 on the beat\n"
+  report.count(:accent, :on_beat(Trip { open: 1 }))
+  report.count(:accent, :off_beat(Trip { open: 1 }))
+  expect report.totals().lines()[1..]
+    == ["Accents: 1 of 2 on the beat", "Ornaments: 0 of 1 on the beat"]
 }
 
 test "a tape has 48 KB for each five hours or part of them" {

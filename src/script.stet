@@ -4,14 +4,22 @@ import ./frames
 import ./stage { LimbId, Stage, find_limb }
 import ./syntax { Line }
 
+// How much a gesture matters, from the most to the least.
+pub table Rank | symbol: u8 {
+  accent       | 'X'
+  plain        | 'x'
+  ornament     | 'o'
+}
+
 // The limb should land in its out pose in the frame `beat`, and be let go in the frame `release`.
-pub data Gesture { limb: LimbId, beat: Size, release: Size, line: Int } where beat <= release
+pub data Gesture { limb: LimbId, beat: Size, release: Size, line: Int, rank: Rank = :plain }
+  where beat <= release
 
 // The gestures are in order of their beats, and then of their lines.
 pub data Script { length: Size, gestures: List<Gesture> }
 
-// An x in a row, with the number of dashes that follow it.
-data Mark { limb: LimbId, step: Size, hold: Size, line: Int }
+// An X, an x or an o in a row, with the number of dashes that follow it.
+data Mark { limb: LimbId, step: Size, hold: Size, line: Int, rank: Rank }
 
 data Part { steps_per_beat: Int, steps: Size = 0, marks: List<Mark> = [] }
 
@@ -72,11 +80,14 @@ fn Reader.add_row(edit self, stage: Stage, line: Line) {
 
   for step, symbol in row.bytes {
     match symbol {
-      'x' => part.marks.push(Mark { limb, step, hold: 0, line: line.number })
       '-' if step > 0 and row[step - 1] != '.' => part.marks[part.marks.size - 1].hold += 1
       '-' => fail line.mistake("a - has to follow an x or another -")
       '.' => {}
-      else => fail line.mistake("a row can only have x, -, . and |")
+      else => {
+        rank = Rank.all.first_where(rank => rank.symbol == symbol)
+          else fail line.mistake("a row can only have X, x, o, -, . and |")
+        part.marks.push(Mark { limb, step, hold: 0, line: line.number, rank })
+      }
     }
   }
 
@@ -116,6 +127,7 @@ fn Reader.play(edit self, line: Line) {
           beat: frame_of_step(@nanos, step, steps_per_minute),
           release: frame_of_step(@nanos, step + mark.hold, steps_per_minute),
           line: mark.line,
+          rank: mark.rank,
         })
       }
     }

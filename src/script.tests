@@ -15,6 +15,13 @@ test "an x lands on its step, and each dash holds it for another" {
     == [(head, 100, 150), (arm, 100, 100), (arm, 200, 200), (head, 250, 275)]
 }
 
+test "an accent and an ornament land and are held as an x is" {
+  text = "part a 2/beat\narm X-x. o--X\nplay 120bpm a"
+  expect timings(text) == timings("part a 2/beat\narm x-x. x--x\nplay 120bpm a")
+  expect parse(bear(), text).gestures.map(gesture => gesture.rank)
+    == [:accent, :plain, :ornament, :accent]
+}
+
 test "parts, repeats and pauses follow one another" {
   text =
     "part a 1/beat\narm x.\npart b 3/beat\nhead .x.\nplay 60bpm a*2 b\npause 10s\nplay 120bpm a"
@@ -41,7 +48,8 @@ test "a mistake in a part is refused" {
   expect refusal("part a 1/beat\npart a 1/beat") == "2: there's already a part a"
   expect refusal("part a 1/beat\nleg x") == "2: there's no limb leg"
   expect refusal("part a 1/beat\narm |") == "2: the row has no steps"
-  expect refusal("part a 1/beat\narm xo") == "2: a row can only have x, -, . and |"
+  expect refusal("part a 1/beat\narm x{each("O", "0", "y")}")
+    == "2: a row can only have X, x, o, -, . and |"
   expect refusal("part a 1/beat\narm {each("-", "x.-")}")
     == "2: a - has to follow an x or another -"
   expect refusal("part a 1/beat\narm x.\nhat x")
