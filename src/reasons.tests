@@ -2,7 +2,7 @@
 // in pairs, keeps no bookings, and calls none of the program's code.
 import ./model { Run }
 import ./schedule { Slot }
-import ./script { Gesture, Script }
+import ./script { Gesture, Rank, Script }
 import ./stage { LimbId, Stage }
 
 // A gesture can't do without this limb being away from rest from `open` to `home`, and fully out
@@ -42,41 +42,62 @@ fn is_in_the_way(stage: Stage, earlier: [Need], later: [Need]) -> Bool {
     or later.any(need => spoils(need, earlier[0]))
 }
 
-// Expects a gesture to be called too quick or blocked exactly when one that's played makes it so,
-// with the right shortfall or the right limb.
+// Whether two gestures can't both be played.
+fn rules_out(stage: Stage, earlier: [Need], later: [Need]) -> Bool {
+  (earlier[0].limb == later[0].limb and earlier[0].home > later[0].open)
+    or is_in_the_way(stage, earlier, later)
+}
+
+fn needs_of(stage: Stage, gestures: [Gesture]) -> List<List<Need>> {
+  gestures.map(gesture => needs(stage, gesture.limb, gesture.beat, gesture.release))
+}
+
+// Returns the gestures' positions, in the order in which their turns come.
+fn turns(gestures: [Gesture]) -> List<Size> {
+  positions = List.filled_by(gestures.size, at => Size(at))
+  [Rank.accent, :plain, :ornament].flat_map(
+    rank => positions.filter(at => gestures[at].rank == rank)
+  )
+}
+
+// Expects a gesture to be called too quick or blocked, or to give way, exactly when one that was
+// kept before its turn makes it so, with the right shortfall, limb or beat.
 pub fn expect_true_reasons(stage: Stage, gestures: [Gesture], slots: [Slot]) {
-  var played = List<List<Need>>()
-  for at, gesture in gestures {
-    own = needs(stage, gesture.limb, gesture.beat, gesture.release)
-    last = played.last_where(earlier => earlier[0].limb == gesture.limb)
-    culprits = played.filter(earlier => is_in_the_way(stage, earlier, own))
-    if last is some(earlier) and earlier[0].home > own[0].open {
-      expect slots[at] == :refused(:too_quick(earlier[0].home - own[0].open))
+  all_needs = needs_of(stage, gestures)
+  var kept = List<Size>()
+  for at in turns(gestures) {
+    own = all_needs[at]
+    before = kept.filter(other => other < at)
+    last = before.filter(other => gestures[other].limb == gestures[at].limb).max()
+    culprits = before.filter(other => is_in_the_way(stage, all_needs[other], own))
+    victims = kept.filter(other => other > at and rules_out(stage, own, all_needs[other]))
+    if last is some(other) and all_needs[other][0].home > own[0].open {
+      expect slots[at] == :refused(:too_quick(all_needs[other][0].home - own[0].open))
     } else if not culprits.is_empty() {
-      expect culprits.any(earlier => slots[at] == :refused(:blocked(earlier[0].limb)))
+      expect culprits.any(other => slots[at] == :refused(:blocked(gestures[other].limb)))
+    } else if victims.min() is some(other) {
+      expect slots[at] == :refused(:gave_way(gestures[other].limb, gestures[other].beat))
     } else {
       expect slots[at] is :booked(_) | :refused(:short_of_air)
     }
 
-    if slots[at] is :booked(_) { played.push(own) }
+    if slots[at] is :booked(_) { kept.push(at) }
   }
 }
 
 // Returns whether each gesture would be played if the air never ran short.
 fn played_with_endless_air(stage: Stage, gestures: [Gesture]) -> List<Bool> {
-  var played = List<List<Need>>(), is_played = List<Bool>()
-  for gesture in gestures {
-    own = needs(stage, gesture.limb, gesture.beat, gesture.release)
-    fits = not played.any(earlier => {
-      (earlier[0].limb == gesture.limb and earlier[0].home > own[0].open)
-        or is_in_the_way(stage, earlier, own)
-    })
-
-    is_played.push(fits)
-    if fits { played.push(own) }
+  all_needs = needs_of(stage, gestures)
+  var kept = List<Size>()
+  for at in turns(gestures) {
+    if not kept.any(
+      other => rules_out(stage, all_needs[min(at, other)], all_needs[max(at, other)])
+    ) {
+      kept.push(at)
+    }
   }
 
-  is_played
+  List.filled_by(gestures.size, at => kept.has(at))
 }
 
 // Expects a gesture to be called short of air only where the script would take the tank below half.

@@ -7,11 +7,14 @@
 // That drops too much of an overload, since each gesture is judged by a rehearsal that still had
 // the others that were dropped with it. So those that the tape has air for are then brought back,
 // and it's rehearsed again.
+//
+// All that is done for one rank at a time, from the highest, around the gestures that are settled.
 import ./forecast { Forecast }
 import ./frames
 import ./player { Player }
+import ./precedence
 import ./schedule { Schedule, Slot }
-import ./script { Gesture, Script }
+import ./script { Gesture, Rank, Script }
 import ./spare_air { SpareAir }
 import ./stage { Stage }
 import ./tape { Tape }
@@ -22,7 +25,7 @@ import ./trip_log { Trip }
 const default_patience = 8
 
 // A gesture is brought back at most this often, so that ends too. Once is nearly always enough.
-const max_returns = 8
+const max_returns: u8 = 8
 
 // `slots` has an item for each of the script's gestures.
 pub data Recording { tape: Tape, slots: List<Slot> }
@@ -31,12 +34,49 @@ pub data Recording { tape: Tape, slots: List<Slot> }
 pub data TooLong {}
 
 pub fn record(stage: Stage, script: Script, patience: Int = default_patience) -> Recording {
+  var recording = Recording {
+    tape: player.tape_of(stage.limbs.map(_ => List<Trip>()), script.length),
+    slots: List.filled(script.gestures.size, :refused(:short_of_air)),
+  }
+
+  ranks = Rank.all.filter(rank => script.gestures.any(gesture => gesture.rank == rank))
+  for rank in ranks {
+    recording = add_rank(stage, script, rank, recording, patience)
+  }
+
+  for rank in ranks {
+    precedence.explain(stage, script.gestures, rank, edit recording.slots)
+  }
+
+  recording
+}
+
+// Fits the gestures of one rank around those that are on the tape already.
+fn add_rank(
+  stage: Stage,
+  script: Script,
+  rank: Rank,
+  higher: Recording,
+  patience: Int,
+) -> Recording {
+  gestures = script.gestures
+  is_settled = higher.slots.map(slot => slot is :booked(_))
+  var is_starved =
+    List.filled_by(gestures.size, at => not is_settled[at] and gestures[at].rank != rank)
+
+  // A gesture is kept out altogether if its turn hasn't come, or it's in a settled one's way.
+  var returns_left =
+    gestures.map(gesture => if rank.outranks(gesture.rank) { 0 } else { max_returns })
+  for conflict in precedence.conflicts(stage, gestures, is_settled) {
+    (is_starved[conflict.at], returns_left[conflict.at]) = (true, 0)
+  }
+
   var forecast = Forecast.new(), patience_left = patience
-  var is_starved = List.filled(script.gestures.size, false)
-  var returns = List.filled(script.gestures.size, u8(0))
   loop {
     recording = rehearse(stage, script, patience_left, edit forecast, edit is_starved)
-    if not bring_back(stage, script, recording, edit is_starved, edit returns) { return recording }
+    if not bring_back(stage, script, recording, edit is_starved, edit returns_left) {
+      return recording
+    }
 
     // With the same patience, a swing would end the same way, and drop the same gestures again.
     patience_left = max(patience_left - 1, 1)
@@ -104,7 +144,7 @@ fn bring_back(
   script: Script,
   recording: Recording,
   edit is_starved: [Bool],
-  edit returns: [u8],
+  edit returns_left: [u8],
 ) -> Bool {
   if not recording.slots.has(:refused(:short_of_air)) { return false }
   working_pressure = Forecast.new()
@@ -119,8 +159,8 @@ fn bring_back(
     }
 
     if not is_on_tape {
-      if returns[at] == max_returns or not spare.spend_on(gesture) { continue }
-      returns[at] += 1
+      if returns_left[at] == 0 or not spare.spend_on(gesture) { continue }
+      returns_left[at] -= 1
       has_more = true
     }
 

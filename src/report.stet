@@ -76,12 +76,13 @@ pub fn Report.count(edit self, rank: Rank, outcome: Outcome) {
 }
 
 table kind(outcome: Outcome) -> Str {
-  :on_beat(_)              => "on the beat"
-  :off_beat(_)             => "off the beat"
-  :missed                  => "missed"
-  :left_out(:too_quick(_)) => "too quick"
-  :left_out(:blocked(_))   => "blocked"
-  :left_out(:short_of_air) => "short of air"
+  :on_beat(_)                => "on the beat"
+  :off_beat(_)               => "off the beat"
+  :missed                    => "missed"
+  :left_out(:too_quick(_))   => "too quick"
+  :left_out(:blocked(_))     => "blocked"
+  :left_out(:gave_way(_, _)) => "gave way"
+  :left_out(:short_of_air)   => "short of air"
 }
 
 pub fn Report.line(self, gesture: Gesture, outcome: Outcome) -> Text {
@@ -90,6 +91,7 @@ pub fn Report.line(self, gesture: Gesture, outcome: Outcome) -> Text {
     :missed => "it couldn't set off in time"
     :left_out(:too_quick(short_by)) => "its cylinder needs {ms(short_by)} more"
     :left_out(:blocked(by)) => "{@stage.limbs[by].name} is in the way"
+    :left_out(:gave_way(to, beat)) => "to {@stage.limbs[to].name} at {frames.clock(beat)}"
     :left_out(:short_of_air) => "the compressor can't keep up"
   }
 

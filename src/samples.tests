@@ -1,6 +1,6 @@
 // Stages, scripts and tapes that several modules' tests share.
 import random
-import ./script { Gesture, Script }
+import ./script { Gesture, Rank, Script }
 import ./stage { Stage }
 import ./tape { Pulse, Tape }
 
@@ -96,4 +96,12 @@ pub fn random_medley(edit rng: random.Rng, limbs: Size) -> Script {
   }
 
   Script { length, gestures }
+}
+
+// Gives each gesture a rank. Any of the ranks may be rare, or missing.
+pub fn with_random_ranks(edit rng: random.Rng, script: Script) -> Script {
+  ranks = List.filled_by(rng.between(2, 12), _ => Rank.all[rng.below(3)])
+  gestures =
+    script.gestures.map(gesture => Gesture { ..gesture, rank: ranks[rng.below(ranks.size)] })
+  Script { ..script, gestures }
 }

@@ -10,8 +10,9 @@ import ./trip_log { Trip }
 
 pub type Refusal =
   | too_quick(short_by: Int)  // Its cylinder needs this many more frames after its last gesture.
-  | blocked(by: LimbId)       // A gesture of this limb is in the way.
-  | short_of_air              // It would fit, if the pressure held up.
+  | blocked(by: LimbId)  // A gesture of this limb is in the way.
+  | gave_way(to: LimbId, beat: Size)  // It would cost a later gesture, of a higher rank, its beat.
+  | short_of_air  // It would fit, if the pressure held up.
 
 // What became of a gesture. If it's booked, this is the frame in which its valve opens.
 pub type Slot = booked(open: Size) | refused(Refusal)
@@ -43,6 +44,12 @@ pub fn Schedule.new(stage: Stage, forecast: Forecast) -> Schedule {
     bookings: List.filled_by(count, _ => List<Booking>()),
     ready_at: List.filled(count, 0),
   }
+}
+
+// Forgets every booking.
+pub fn Schedule.clear(edit self) {
+  for edit own in @bookings { own.clear() }
+  for edit frame in @ready_at { frame = 0 }
 }
 
 // Returns each limb's trips.

@@ -11,6 +11,8 @@ pub table Rank | symbol: u8 {
   ornament     | 'o'
 }
 
+pub fn Rank.outranks(self, other: Rank) -> Bool { Int(self) < Int(other) }
+
 // The limb should land in its out pose in the frame `beat`, and be let go in the frame `release`.
 pub data Gesture { limb: LimbId, beat: Size, release: Size, line: Int, rank: Rank = :plain }
   where beat <= release
