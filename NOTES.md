@@ -1,7 +1,11 @@
 # Notes
 
 ## Open questions
-None.
+- **What's the reason for a gesture that lacked air at its turn, if the finished tape has air but no
+  room for it?** A lower rank can save air, by keeping a support out. The gesture then comes back if
+  it still fits. But another may have taken its place, which rule 7 or the saving depends on. It's
+  then still called short of air, which is true of the tape without the lower ranks. That's about
+  one in 2,000 generated overloads that repeat one bar.
 
 ## Rules that must always hold
 1. Two limbs are never in poses that collide, even while they travel.
@@ -30,7 +34,8 @@ None.
 - Lower ranks give up their air first, however much earlier they come. Within a rank, a gesture may
   be left out because a later one needs its air.
 - A gesture is only called short of air if it would take the finished tape's tank below half. It
-  needn't be impossible to play.
+  needn't be impossible to play. A lower rank is still played at low pressure, where that costs no
+  higher one its beat.
 - A support stays out between gestures if it has no time to go home, and its own gesture may be held
   longer than the script says. It's never brought out early for its own gesture, so a gesture and
   its support's can't land on the same beat.

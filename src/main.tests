@@ -488,3 +488,36 @@ test "a capital O is refused" with scenarios {
       == refused("show:3: a row can only have X, x, o, -, . and |")
   })
 }
+
+test "an ornament gives up its air to the gestures after it" with scenarios {
+  stage_text = """
+    air tank 460ml compressor 10ml/s
+    limb bear.snare raised struck out 70ms back 90ms hose 20ms air 25ml
+    limb gator.tail still swung out 300ms back 300ms hose 50ms air 200ml
+    """
+  show = """
+    part a 4/beat
+      gator.tail o... .... .... ....
+      bear.snare .... ..X. X.x. x...
+    play 120bpm a
+    """
+  with_show(stage_text, show, () => {
+    expect run_command("record stage show") == CommandResult {
+      stdout: """
+        0:00:01.00  line 2     gator.tail swung   short of air: the compressor can't keep up
+        0:00:01.75  line 3     bear.snare struck  on the beat: opened 90 ms ahead
+        0:00:02.00  line 3     bear.snare struck  on the beat: opened 90 ms ahead
+        0:00:02.25  line 3     bear.snare struck  on the beat: opened 90 ms ahead
+        0:00:02.50  line 3     bear.snare struck  on the beat: opened 90 ms ahead
+        Gestures: 1 short of air, 4 on the beat
+        Accents: 2 of 2 on the beat
+        Ornaments: 0 of 1 on the beat
+        Tape: 0:00:03.00 long, in 28 bytes
+        Played: 4 moves from the tape and 0 idle, all at rest by 0:00:03.00
+        Air: the tank was 58% full at its lowest
+        Interlock: 0 moves held back
+
+        """,
+    }
+  })
+}

@@ -139,10 +139,20 @@ pub fn expect_true_shortages(stage: Stage, script: Script, slots: [Slot]) {
 // it. `run` is what that tape does.
 pub fn expect_no_air_to_spare(stage: Stage, gestures: [Gesture], slots: [Slot], run: Run) {
   for at, gesture in gestures {
-    if slots[at] is :refused(:short_of_air) {
+    if slots[at] is :refused(:short_of_air) and not has_lost_its_place(stage, gestures, slots, at) {
       expect would_run_low(stage, needs(stage, gesture.limb, gesture.beat, gesture.release), run)
     }
   }
+}
+
+// Whether a gesture can't be added to a tape that has lower ranks, since another took its place.
+// Its shortage then has to be true of the tape without them. See the top of NOTES.md.
+fn has_lost_its_place(stage: Stage, gestures: [Gesture], slots: [Slot], at: Size) -> Bool {
+  kept = turns(gestures).filter(other => slots[other] is :booked(_))
+  kept.any(other => Int(gestures[other].rank) > Int(gestures[at].rank)) and kept.any(other => {
+    pair = needs_of(stage, [gestures[min(at, other)], gestures[max(at, other)]])
+    rules_out(stage, pair[0], pair[1])
+  })
 }
 
 // Whether the tank would be below half while a gesture's air is missing from it, which is from when

@@ -13,6 +13,7 @@ import ./forecast { Forecast }
 import ./frames
 import ./player { Player }
 import ./precedence
+import ./retreat { Retreat }
 import ./schedule { Schedule, Slot }
 import ./script { Gesture, Rank, Script }
 import ./spare_air { SpareAir }
@@ -33,49 +34,58 @@ pub data Recording { tape: Tape, slots: List<Slot> }
 // The limbs wouldn't be home within a day.
 pub data TooLong {}
 
+// A recording in which every gesture that's booked lands on its beat, and the forecast that it was
+// planned by. The same gestures and the same forecast always give it again.
+data Draft { recording: Recording, forecast: Forecast }
+
 pub fn record(stage: Stage, script: Script, patience: Int = default_patience) -> Recording {
-  var recording = Recording {
+  silence = Recording {
     tape: player.tape_of(stage.limbs.map(_ => List<Trip>()), script.length),
     slots: List.filled(script.gestures.size, :refused(:short_of_air)),
   }
 
+  var draft = Draft { recording: silence, forecast: Forecast.new() }
   ranks = Rank.all.filter(rank => script.gestures.any(gesture => gesture.rank == rank))
+  for rank in ranks { add_rank(stage, script, rank, patience, edit draft) }
   for rank in ranks {
-    recording = add_rank(stage, script, rank, recording, patience)
+    precedence.explain(stage, script.gestures, rank, edit draft.recording.slots)
   }
 
-  for rank in ranks {
-    precedence.explain(stage, script.gestures, rank, edit recording.slots)
-  }
-
-  recording
+  draft.recording
 }
 
-// Fits the gestures of one rank around those that are on the tape already.
-fn add_rank(
-  stage: Stage,
-  script: Script,
-  rank: Rank,
-  higher: Recording,
-  patience: Int,
-) -> Recording {
+// Fits the gestures of one rank around those that are in the draft already, which are settled.
+fn add_rank(stage: Stage, script: Script, rank: Rank, patience: Int, edit draft: Draft) {
   gestures = script.gestures
-  is_settled = higher.slots.map(slot => slot is :booked(_))
+  is_settled = draft.recording.slots.map(slot => slot is :booked(_))
   var is_starved =
     List.filled_by(gestures.size, at => not is_settled[at] and gestures[at].rank != rank)
 
-  // A gesture is kept out altogether if its turn hasn't come, or it's in a settled one's way.
+  // A higher rank's gesture can still come back, since a lower one may save air by keeping a
+  // support out. But a gesture is kept out altogether if its turn hasn't come, or it's in a settled
+  // one's way.
   var returns_left =
     gestures.map(gesture => if rank.outranks(gesture.rank) { 0 } else { max_returns })
   for conflict in precedence.conflicts(stage, gestures, is_settled) {
     (is_starved[conflict.at], returns_left[conflict.at]) = (true, 0)
   }
 
-  var forecast = Forecast.new(), patience_left = patience
+  var forecast = Forecast.new(), patience_left = patience, keeps_timings = false
   loop {
-    recording = rehearse(stage, script, patience_left, edit forecast, edit is_starved)
-    if not bring_back(stage, script, recording, edit is_starved, edit returns_left) {
-      return recording
+    draft =
+      rehearse(stage, script, patience_left, is_settled, draft, edit forecast, edit is_starved)
+    Recording { tape, slots } = draft.recording
+    if not slots.has(:refused(:short_of_air)) { return }
+    var spare = SpareAir.new(stage, tape)
+    has_more = bring_back(stage, script, slots, edit spare, edit is_starved, edit returns_left)
+    if not has_more { return }
+
+    // Spare air slows no piston, so the timings that worked can stay, where new ones might swing
+    // and cost a settled gesture its beat. But the old forecast may allow for a sag that's gone,
+    // and leave no room. So the two take turns.
+    keeps_timings = is_settled.has(true) and not keeps_timings
+    if keeps_timings {
+      forecast = draft.forecast.patched(Forecast.new(), frame => spare.is_spent_in(frame))
     }
 
     // With the same patience, a swing would end the same way, and drop the same gestures again.
@@ -83,34 +93,61 @@ fn add_rank(
   }
 }
 
-// Returns a tape on which every gesture that's booked lands on its beat.
+// Returns a draft with every settled gesture. Wherever one is lost, it retreats to the gestures and
+// the forecast of the last draft, which had them all. At worst it ends up with that draft again.
 fn rehearse(
   stage: Stage,
   script: Script,
   patience: Int,
+  is_settled: [Bool],
+  last: Draft,
   edit forecast: Forecast,
   edit is_starved: [Bool],
-) -> Recording {
-  var rehearsals = 0
+) -> Draft {
+  claim if succeeds {
+    every at in 0..script.gestures.size {
+      if is_settled.get(at) == true { result.recording.slots.get(at) is some(:booked(_)) }
+    }
+  }
+
+  var rehearsals = 0, retreat = Retreat.new(script.length)
   loop {
     Recording { tape, slots } = plan(stage, script, forecast, edit is_starved)
     var run = Player.new(stage, tape)
-    forecast = Forecast.new()
+    planned_by = replace(edit forecast, Forecast.new())
     while not run.is_finished() {
       if run.frame == frames.max_show { fail TooLong {} }
       forecast.add(run.rig.speed())
       _ = run.step()
     }
 
+    var lost = List<Size>()
+    for at, gesture in script.gestures {
+      if is_settled[at] and slots[at] is :refused(_) { lost.push(gesture.beat) }
+    }
+
     missed = off_beat(script, slots, run.trips)
-    if missed.is_empty() {
+    if missed.is_empty() and lost.is_empty() {
       // The tape has what the interlock let through, so it's safe even if the plan wasn't.
-      return Recording { tape: player.tape_of(run.trips, script.length), slots }
+      recording = Recording { tape: player.tape_of(run.trips, script.length), slots }
+      return Draft { recording, forecast: planned_by }
     }
 
     rehearsals += 1
-    if rehearsals % patience == 0 {
-      for at in missed { is_starved[at] = true }
+    for at in missed {
+      beat = script.gestures[at].beat
+      if retreat.covers(beat) {
+        lost.push(beat)  // Its forecast is fixed, so more rehearsals wouldn't help.
+      } else if rehearsals % patience == 0 {
+        if is_settled[at] { lost.push(beat) } else { is_starved[at] = true }
+      }
+    }
+
+    retreat.widen(lost)
+    if retreat.is_empty() { continue }
+    forecast = forecast.patched(last.forecast, frame => retreat.covers(frame))
+    for at, gesture in script.gestures {
+      if retreat.covers(gesture.beat) { is_starved[at] = last.recording.slots[at] is :refused(_) }
     }
   }
 }
@@ -142,16 +179,15 @@ fn plan(stage: Stage, script: Script, forecast: Forecast, edit is_starved: [Bool
 fn bring_back(
   stage: Stage,
   script: Script,
-  recording: Recording,
+  slots: [Slot],
+  edit spare: SpareAir,
   edit is_starved: [Bool],
   edit returns_left: [u8],
 ) -> Bool {
-  if not recording.slots.has(:refused(:short_of_air)) { return false }
   working_pressure = Forecast.new()
-  var ideal = Schedule.new(stage, working_pressure), spare = SpareAir.new(stage, recording.tape)
-  var has_more = false
+  var ideal = Schedule.new(stage, working_pressure), has_more = false
   for at, gesture in script.gestures {
-    is_on_tape = recording.slots[at] is :booked(_)
+    is_on_tape = slots[at] is :booked(_)
     is_starved[at] = true
     if ideal.refusal(gesture) is not none {
       if is_on_tape { spare.refund(gesture) }

@@ -146,3 +146,107 @@ test "a gesture that's brought back isn't lost because the rehearsals swing" {
   stage = samples.random_stage(edit rng)
   expect_true_refusals(stage, samples.random_medley(edit rng, stage.limbs.size))
 }
+
+// Returns the script without the gestures of ranks below this one.
+fn down_to(rank: Rank, script: Script) -> Script {
+  Script { ..script, gestures: script.gestures.filter(gesture => Int(gesture.rank) <= Int(rank)) }
+}
+
+// Returns the gestures that land on their beats when the tape is played with no interlock.
+fn landed(stage: Stage, script: Script, recording: Recording) -> List<Gesture> {
+  trips = model.play_unguarded(stage, recording.tape)
+  var found = List<Gesture>()
+  for at, gesture in script.gestures {
+    :booked(open) = recording.slots[at] else continue
+    expect trips[gesture.limb].any(trip => {
+      trip.open == open and gesture.beat - trip.land is 0 | 1 and trip.close >= gesture.release
+    })
+
+    found.push(gesture)
+  }
+
+  found
+}
+
+type Style = medley | groove
+
+fn ranked_overload(seed: Int, style: Style) -> (Stage, Script) {
+  var rng = random.new(seed)
+  stage = samples.random_stage(edit rng, "tank 1200ml compressor {rng.between(10, 400)}ml/s")
+  if style is :groove {
+    return (stage, samples.random_groove(edit rng, stage.limbs.size))
+  }
+
+  medley = samples.random_medley(edit rng, stage.limbs.size)
+  (stage, samples.with_random_ranks(edit rng, medley))
+}
+
+test "with any air, what lands without the lower ranks lands with them" (seed: u32, style: Style) {
+  (stage, script) = ranked_overload(seed, style)
+  patience = each(1, default_patience)
+  var higher = List<Gesture>()
+  for rank in Rank.all {
+    show = down_to(rank, script)
+    with_lower = landed(stage, show, record(stage, show, patience))
+    expect higher.all(gesture => with_lower.has(gesture))
+    higher = with_lower
+  }
+}
+
+fn expect_true_ranked_refusals(stage: Stage, script: Script) {
+  for rank in Rank.all {
+    show = down_to(rank, script)
+    Recording { tape, slots } = record(stage, show)
+    reasons.expect_true_reasons(stage, show.gestures, slots)
+    reasons.expect_no_air_to_spare(stage, show.gestures, slots, model.run(stage, tape))
+  }
+}
+
+test "whatever the ranks and the air, each reason is true" (seed: u32, style: Style) {
+  (stage, script) = ranked_overload(seed, style)
+  expect_true_ranked_refusals(stage, script)
+}
+
+test "lower ranks are still played at low pressure, where that costs no accent its beat" {
+  stage = bear("tank 1000ml compressor 200ml/s")
+  sag = "part sag 1/beat\narm oxoxoxoX\nplay 100bpm sag"
+  plain = "part sag 1/beat\narm xxxxxxxx\nplay 100bpm sag"
+  expect record(stage, script.parse(stage, sag)) == record(stage, script.parse(stage, plain))
+
+  // An overload that's over makes no difference.
+  text = "part a 1/beat\narm oxX\nplay 100bpm a*30\npause 30s\n{sag}"
+  slots = record(stage, script.parse(stage, text)).slots
+  expect slots.has(:refused(:short_of_air)) and slots.last_items(8).all(slot => slot is :booked(_))
+}
+
+test "an ornament gives up air that an accent needs minutes later" {
+  stage = bear("tank 1000ml compressor 1ml/s")
+  text = "part a 1/beat\narm o\npart b 1/beat\narm XXXX\nplay 60bpm a\npause 100s\nplay 130bpm b"
+  show = script.parse(stage, text)
+  expect landed(stage, show, record(stage, show)) == show.gestures[1..]
+}
+
+test "an accent comes back if ornaments save air, by keeping its support out" {
+  stage = bear(
+    "tank 1000ml compressor 100ml/s",
+    """
+      limb ear up down out 100ms back 100ms hose 0ms air 5ml
+      clash ear down head level
+      """,
+  )
+  show = script.parse(stage, "part a 3/beat\near Xoo\nplay 60bpm a*20")
+  expect record(stage, down_to(:accent, show)).slots.has(:refused(:short_of_air))
+  expect landed(stage, show, record(stage, show)) == show.gestures
+}
+
+test "a lower rank gets spare air, though new timings for the higher ones would swing" {
+  (seed, style) = each((2_000_721, Style.groove), (1_000_262, Style.medley))
+  (stage, script) = ranked_overload(seed, style)
+  expect_true_ranked_refusals(stage, script)
+}
+
+test "a lower rank gets spare air, though the higher ones were timed for a sag that's gone" {
+  (seed, style) = each((107, Style.groove), (2_002_243, Style.medley))
+  (stage, script) = ranked_overload(seed, style)
+  expect_true_ranked_refusals(stage, script)
+}

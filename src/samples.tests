@@ -105,3 +105,22 @@ pub fn with_random_ranks(edit rng: random.Rng, script: Script) -> Script {
     script.gestures.map(gesture => Gesture { ..gesture, rank: ranks[rng.below(ranks.size)] })
   Script { ..script, gestures }
 }
+
+// Returns a bar with all the ranks that's played over and over, so that any shortage goes on.
+pub fn random_groove(edit rng: random.Rng, limbs: Size) -> Script {
+  (gap, steps, density) = (rng.between(5, 40), rng.between(1, 8), rng.between(2, 10))
+  bar = List.filled_by(steps * limbs, _ => {
+    if rng.below(10) < density { some(Rank.all[rng.below(3)]) } else { none }
+  })
+
+  var gestures = List<Gesture>(), beat = 200
+  for step in 0..rng.between(10, 120) {
+    beat += gap
+    for limb in 0..limbs {
+      rank = bar[step % steps * limbs + limb] else continue
+      gestures.push(Gesture { limb, beat, release: beat, line: limb, rank })
+    }
+  }
+
+  Script { length: beat + 300, gestures }
+}

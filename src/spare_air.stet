@@ -13,6 +13,7 @@ pub type SpareAir {
   demands: List<Demand>,  // For each limb.
   spare: List<Int>,       // How much the tank could do without, at the start of each frame.
   wasted: List<Int>,      // What the compressor had no room for, in all, before each frame.
+  is_spent: List<Bool>,   // Whether a gesture that was given air is under way, in each frame.
 
   // The air that's been spent. What would have been wasted makes it up, from the frame `drawn_by`.
   owed: Int = 0,
@@ -36,7 +37,7 @@ pub fn SpareAir.new(stage: Stage, tape: Tape) -> SpareAir {
     spare[frame] = min(spare[frame], spare[frame + 1] + wasted[frame + 1] - wasted[frame])
   }
 
-  SpareAir { demands: demands_of(stage), spare, wasted }
+  SpareAir { demands: demands_of(stage), spare, wasted, is_spent: List.filled(spare.size, false) }
 }
 
 fn demands_of(stage: Stage) -> List<Demand> {
@@ -67,8 +68,11 @@ pub fn SpareAir.spend_on(edit self, gesture: Gesture) -> Bool {
   owed = max(@owed - made_up, 0) + air
   if @spare[open..=home].any(spare => spare < owed) { return false }
   (@owed, @drawn_by) = (owed, max(@drawn_by, home))
+  for frame in open..home { @is_spent[frame] = true }
   true
 }
+
+pub fn SpareAir.is_spent_in(self, frame: Size) -> Bool { @is_spent.get(frame) == true }
 
 // A gesture on the tape has lost its place to one that was added, and won't need its air.
 pub fn SpareAir.refund(edit self, gesture: Gesture) {
