@@ -16,7 +16,7 @@ import ./precedence
 import ./retreat { Retreat }
 import ./schedule { Schedule, Slot }
 import ./script { Gesture, Rank, Script }
-import ./spare_air { SpareAir }
+import ./spare_air { Span, SpareAir }
 import ./stage { Stage }
 import ./tape { Tape }
 import ./trip_log { Trip }
@@ -70,27 +70,31 @@ fn add_rank(stage: Stage, script: Script, rank: Rank, patience: Int, edit draft:
     (is_starved[conflict.at], returns_left[conflict.at]) = (true, 0)
   }
 
-  var forecast = Forecast.new(), patience_left = patience, keeps_timings = false
+  var forecast = Forecast.new(), patience_left = patience
   loop {
     draft =
       rehearse(stage, script, patience_left, is_settled, draft, edit forecast, edit is_starved)
-    Recording { tape, slots } = draft.recording
-    if not slots.has(:refused(:short_of_air)) { return }
-    var spare = SpareAir.new(stage, tape)
-    has_more = bring_back(stage, script, slots, edit spare, edit is_starved, edit returns_left)
-    if not has_more { return }
+    spans = bring_back(stage, script, draft.recording, edit is_starved, edit returns_left)
+    if spans.is_empty() { return }
 
-    // Spare air slows no piston, so the timings that worked can stay, where new ones might swing
-    // and cost a settled gesture its beat. But the old forecast may allow for a sag that's gone,
-    // and leave no room. So the two take turns.
-    keeps_timings = is_settled.has(true) and not keeps_timings
-    if keeps_timings {
-      forecast = draft.forecast.patched(Forecast.new(), frame => spare.is_spent_in(frame))
-    }
+    // Spare air slows no piston, so the timings that worked can stay. New ones might swing, and
+    // cost a settled gesture its beat.
+    if is_settled.has(true) { forecast = corrected(draft.forecast, forecast, spans) }
 
     // With the same patience, a swing would end the same way, and drop the same gestures again.
     patience_left = max(patience_left - 1, 1)
   }
+}
+
+// Returns the forecast that a tape was planned by, with what really happened in these spans.
+fn corrected(planned_by: Forecast, actual: Forecast, spans: [Span]) -> Forecast {
+  var is_chosen = List<Bool>()
+  for Span { open, home } in spans {
+    is_chosen.grow_to(home, false)
+    for frame in max(open, 0)..home { is_chosen[frame] = true }
+  }
+
+  planned_by.patched(actual, frame => is_chosen.get(frame) == true)
 }
 
 // Returns a draft with every settled gesture. Wherever one is lost, it retreats to the gestures and
@@ -174,20 +178,21 @@ fn plan(stage: Stage, script: Script, forecast: Forecast, edit is_starved: [Bool
   Recording { tape: player.tape_of(real.trips(), script.length), slots }
 }
 
-// Starves every gesture but those on the tape and those that its spare air covers, and returns
-// whether it covers any. One that comes back wins over a later one that's in its way.
+// Starves every gesture but those on the tape and those that its spare air covers. One that comes
+// back wins over a later one that's in its way. Returns where each needs a true forecast.
 fn bring_back(
   stage: Stage,
   script: Script,
-  slots: [Slot],
-  edit spare: SpareAir,
+  recording: Recording,
   edit is_starved: [Bool],
   edit returns_left: [u8],
-) -> Bool {
+) -> List<Span> {
+  if not recording.slots.has(:refused(:short_of_air)) { return [] }
   working_pressure = Forecast.new()
-  var ideal = Schedule.new(stage, working_pressure), has_more = false
+  var ideal = Schedule.new(stage, working_pressure), spare = SpareAir.new(stage, recording.tape)
+  var spans = List<Span>()
   for at, gesture in script.gestures {
-    is_on_tape = slots[at] is :booked(_)
+    is_on_tape = recording.slots[at] is :booked(_)
     is_starved[at] = true
     if ideal.refusal(gesture) is not none {
       if is_on_tape { spare.refund(gesture) }
@@ -196,15 +201,19 @@ fn bring_back(
 
     if not is_on_tape {
       if returns_left[at] == 0 or not spare.spend_on(gesture) { continue }
+
+      // If it didn't stay last time, its neighbors may have been timed for a sag that's gone.
+      margin = 10 * ((1 << Int(max_returns - returns_left[at])) - 1)
+      Span { open, home } = spare.span_of(gesture)
+      spans.push(Span { open: open - margin, home: home + margin })
       returns_left[at] -= 1
-      has_more = true
     }
 
     is_starved[at] = false
     _ = ideal.book(gesture)
   }
 
-  has_more
+  spans
 }
 
 // Returns the positions of the gestures that were booked, and didn't land on their beats.

@@ -246,7 +246,13 @@ test "a lower rank gets spare air, though new timings for the higher ones would 
 }
 
 test "a lower rank gets spare air, though the higher ones were timed for a sag that's gone" {
-  (seed, style) = each((107, Style.groove), (2_002_243, Style.medley))
+  (seed, style) = each(
+    (107, Style.groove),
+    (565, Style.groove),
+    (3_004_957, Style.groove),
+    (2_002_243, Style.medley),
+    (3_046_859, Style.medley),
+  )
   (stage, script) = ranked_overload(seed, style)
   expect_true_ranked_refusals(stage, script)
 }

@@ -9,11 +9,12 @@ import ./tape { Tape }
 // frames after its release, at working pressure. They draw at most `air`.
 data Demand { lead: Int = 0, trail: Int = 0, air: Int = 0 }
 
+pub data Span { open: Int, home: Int }
+
 pub type SpareAir {
   demands: List<Demand>,  // For each limb.
   spare: List<Int>,       // How much the tank could do without, at the start of each frame.
   wasted: List<Int>,      // What the compressor had no room for, in all, before each frame.
-  is_spent: List<Bool>,   // Whether a gesture that was given air is under way, in each frame.
 
   // The air that's been spent. What would have been wasted makes it up, from the frame `drawn_by`.
   owed: Int = 0,
@@ -37,7 +38,7 @@ pub fn SpareAir.new(stage: Stage, tape: Tape) -> SpareAir {
     spare[frame] = min(spare[frame], spare[frame + 1] + wasted[frame + 1] - wasted[frame])
   }
 
-  SpareAir { demands: demands_of(stage), spare, wasted, is_spent: List.filled(spare.size, false) }
+  SpareAir { demands: demands_of(stage), spare, wasted }
 }
 
 fn demands_of(stage: Stage) -> List<Demand> {
@@ -56,23 +57,23 @@ fn demands_of(stage: Stage) -> List<Demand> {
   demands
 }
 
+// The frames in which a gesture draws its air. Once the tape is over, the tank only fills.
+pub fn SpareAir.span_of(self, gesture: Gesture) -> Span {
+  Demand { lead, trail, .. } = @demands[gesture.limb]
+  Span { open: gesture.beat - lead, home: min(gesture.release + trail, @spare.size - 1) }
+}
+
 // Sets aside the air for one more gesture, and returns whether there was enough. Gestures have to
 // come in order of their beats.
 pub fn SpareAir.spend_on(edit self, gesture: Gesture) -> Bool {
-  Demand { lead, trail, air } = @demands[gesture.limb]
-  open = gesture.beat - lead
-
-  // Once the tape is over, the tank only fills.
-  home = min(gesture.release + trail, @spare.size - 1)
+  Span { open, home } = @span_of(gesture)
+  air = @demands[gesture.limb].air
   made_up = max(@wasted[open] - @wasted[@drawn_by], 0)
   owed = max(@owed - made_up, 0) + air
   if @spare[open..=home].any(spare => spare < owed) { return false }
   (@owed, @drawn_by) = (owed, max(@drawn_by, home))
-  for frame in open..home { @is_spent[frame] = true }
   true
 }
-
-pub fn SpareAir.is_spent_in(self, frame: Size) -> Bool { @is_spent.get(frame) == true }
 
 // A gesture on the tape has lost its place to one that was added, and won't need its air.
 pub fn SpareAir.refund(edit self, gesture: Gesture) {
