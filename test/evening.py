@@ -4,6 +4,7 @@ import os
 import random
 import re
 import subprocess
+import time
 
 HERE = os.path.dirname(os.path.abspath(__file__))
 STAGE = os.path.join(HERE, "..", "examples", "critters.stage")
@@ -67,11 +68,22 @@ assert len(kinds) > 100_000 and len(kinds) - kinds.count("on the beat") < 50
 played = band("play", STAGE, "evening.tape")
 assert played.returncode == 0 and recorded.stdout.endswith(played.stdout), played.stdout
 
+
+def with_marks(script, change):
+    """Returns the script with `change` applied to each gesture in its rows, hold and all."""
+    return re.sub(
+        r"^( *\w+\.\w+ )(.*)",
+        lambda row: row[1] + re.sub("[Xxo]-*", lambda mark: change(mark[0]), row[2]),
+        script,
+        flags=re.MULTILINE,
+    )
+
+
 # For four hours without a pause, this chorus asks a little more than the compressor can give.
 with open(os.path.join(HERE, "..", "examples", "birthday.show")) as file:
     parts = file.read().split("\nplay ")[0]
 with open("chorus.show", "w") as file:
-    file.write(parts + "\nplay 120bpm chorus*3600\n")
+    file.write(with_marks(parts, lambda mark: "x" + mark[1:]) + "\nplay 120bpm chorus*3600\n")
 totals = band("record", STAGE, "chorus.show", "--problems").stdout.splitlines()[-5]
 counts = re.fullmatch(r"Gestures: (\d+) on the beat, (\d+) short of air", totals)
 assert counts and int(counts[2]) < int(counts[1]) / 10, totals
@@ -83,3 +95,23 @@ with open("noise.show", "w") as file:
 noise = band("record", STAGE, "noise.show", "--problems")
 assert noise.stdout.startswith("Gestures: 80000 on the beat\n"), noise.stdout
 assert noise.returncode == 1 and "over its budget of 49,152" in noise.stdout, noise.stdout
+
+# The evening has all three ranks, and a compressor that's too small even for the accents.
+with open(STAGE) as source, open("tired.stage", "w") as file:
+    file.write(source.read().replace("550ml/s", "200ml/s"))
+with open("evening.show") as file:
+    ranked = with_marks(file.read(), lambda mark: rng.choice("XXxo") + mark[1:])
+
+higher = set()
+for ranks in ["X", "Xx", "Xxo"]:
+    with open("ranked.show", "w") as file:
+        file.write(with_marks(ranked, lambda mark: mark if mark[0] in ranks else "." * len(mark)))
+    start = time.monotonic()
+    report = band("record", "tired.stage", "ranked.show").stdout
+    assert time.monotonic() - start < 30, "an evening should be recorded in seconds"
+    assert " short of air" in report and "Interlock: 0 moves held back" in report
+
+    # A lower rank never costs a higher one its beat.
+    landed = set(re.findall(r"^(\S+ +line \d+) .* on the beat: ", report, re.MULTILINE))
+    assert higher < landed, sorted(higher - landed)[:10]
+    higher = landed

@@ -34,6 +34,12 @@ expect_text out 'too quick: its cylinder needs 110 ms more'
 examples=$(dirname "$0")/../examples
 expect_exit 0 "$PROGRAM" record "$examples/critters.stage" "$examples/birthday.show"
 expect_text out 'Gestures: 288 on the beat'
+expect_text out 'Ornaments: 6 of 6 on the beat'
+
+# With too little air for the whole band, the drums still play.
+sed 's|550ml/s|200ml/s|' "$examples/critters.stage" > tired
+expect_exit 1 "$PROGRAM" record tired "$examples/birthday.show"
+expect_text out 'Accents: 65 of 65 on the beat'
 
 expect_exit 2 "$PROGRAM" record stage missing
 expect_text err 'no such file or folder'
