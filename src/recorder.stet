@@ -47,8 +47,12 @@ pub fn record(stage: Stage, script: Script, patience: Int = default_patience) ->
   var draft = Draft { recording: silence, forecast: Forecast.new() }
   ranks = Rank.all.filter(rank => script.gestures.any(gesture => gesture.rank == rank))
   for rank in ranks { add_rank(stage, script, rank, patience, edit draft) }
-  for rank in ranks {
-    precedence.explain(stage, script.gestures, rank, edit draft.recording.slots)
+
+  // A plan's reasons come from all that's on the tape, which is only right if there's one rank.
+  if ranks.size > 1 {
+    for rank in ranks {
+      precedence.explain(stage, script.gestures, rank, edit draft.recording.slots)
+    }
   }
 
   draft.recording
