@@ -1,11 +1,11 @@
 # Notes
 
 ## Open questions
-- **What's the reason for a gesture that lacked air at its turn, if the finished tape has air but no
-  room for it?** A lower rank can save air, by keeping a support out. The gesture then comes back if
-  it still fits. But another may have taken its place, which rule 7 or the saving depends on. It's
-  then still called short of air, which is true of the tape without the lower ranks. That's about
-  one in 2,000 generated overloads that repeat one bar.
+- **What becomes of a limb whose support is disabled?** The ticket settles the other gestures as if
+  the disabled limb's had been erased, but a support moves without being scripted. The wolf's guitar
+  can't go up while his head stays level, without breaking rule 1 or rule 9. So for now the stage is
+  accepted, and each of the guitar's gestures is left out as `blocked: wolf.head is in the way`. On
+  a tape that was made earlier, the interlock holds the guitar's moves back, and they're counted.
 
 ## Rules that must always hold
 1. Two limbs are never in poses that collide, even while they travel.
@@ -19,7 +19,10 @@
    hours.
 7. A gesture that would land if every gesture of a lower rank were erased lands with them there too,
    on the stage that it's recorded for, with any air.
-8. With enough air, no gesture is left out that would fit with those on the tape.
+8. With enough air, no gesture is left out that would fit with those on the tape. One that needs a
+   disabled limb to move never fits.
+9. A disabled limb never moves, whatever the script or the tape says.
+10. Taking a `disable` line out again brings back the same tape and report as before.
 
 ## Other rules
 - A frame of tape is 10 ms. A stage's times are rounded up to whole frames, and beats to the nearest.
@@ -36,13 +39,22 @@
 - A gesture is only called short of air if it would take the finished tape's tank below half. It
   needn't be impossible to play. A lower rank is still played at low pressure, where that costs no
   higher one its beat.
+- The exception is a gesture that lacked air at its turn, and has lost its place since. It's still
+  called short of air, even if a lower rank has saved air by keeping a support out.
+- A disabled limb's gestures are always called disabled. One whose support is disabled, or its
+  support's support, is always blocked by that limb, and of a chain of them the nearest is named.
+  The rest are settled as if both kinds had been erased, with the same count-in.
+- A tape plays as though it had no moves for a disabled limb, and for just as long. The other limbs
+  blink and glance as if that limb had no `idle` line.
+- With `--worn`, the first stage's `disable` lines decide what's recorded, and the worn one's decide
+  what moves.
 - A support stays out between gestures if it has no time to go home, and its own gesture may be held
   longer than the script says. It's never brought out early for its own gesture, so a gesture and
   its support's can't land on the same beat.
-- A gesture is only called too quick or blocked because of an earlier one that's on the tape, of its
-  own rank or a higher one, and only if it wouldn't fit at working pressure. If it's both, it's
-  called too quick. If it's neither, it gave way if it would cost a later one of a higher rank its
-  beat at working pressure, and the first of those is named.
+- Unless a support is disabled, a gesture is only called too quick or blocked because of an earlier
+  one that's on the tape, of its own rank or a higher one, and only if it wouldn't fit at working
+  pressure. If it's both, it's called too quick. If it's neither, it gave way if it would cost a
+  later one of a higher rank its beat at working pressure, and the first of those is named.
 - An ornament that's left off the tape doesn't make the exit code 1. One that's on the tape and
   isn't on the beat does.
 - Blinks and glances stay off the tape. The player adds them.
@@ -59,8 +71,9 @@
   each valve follows its bit as soon as it's safe, and a pulse that's over by then is missed.
 - A stage is refused if two rest poses clash, if its clashes leave a limb no way to move, if its tank
   can't hold two strokes of every limb, or if its compressor can't fill the tank in an hour.
+  Disabling a limb changes none of that.
 - A show lasts at most a day. Travel times, hose delays and idle holds are at most 10 s, amounts of
   air at most 1,000 liters, tempos at most 1,000 bpm, and a step is no shorter than a frame.
 - A line of a stage or a script ends with LF, CR LF or CR.
-- A limb is declared before any clash or idle line that names it, and a part before it's played.
-  A limb named `part`, `play` or `pause` can't be scripted.
+- A limb is declared before any clash, idle or disable line that names it, and a part before it's
+  played. A disable line names one limb. A limb named `part`, `play` or `pause` can't be scripted.

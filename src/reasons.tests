@@ -146,7 +146,7 @@ pub fn expect_no_air_to_spare(stage: Stage, gestures: [Gesture], slots: [Slot], 
 }
 
 // Whether a gesture can't be added to a tape that has lower ranks, since another took its place.
-// Its shortage then has to be true of the tape without them. See the top of NOTES.md.
+// Its shortage then has to be true of the tape without them. NOTES.md has the rule.
 fn has_lost_its_place(stage: Stage, gestures: [Gesture], slots: [Slot], at: Size) -> Bool {
   kept = turns(gestures).filter(other => slots[other] is :booked(_))
   kept.any(other => Int(gestures[other].rank) > Int(gestures[at].rank)) and kept.any(other => {
