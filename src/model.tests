@@ -17,8 +17,8 @@ pub data Run { trips: List<List<Trip>>, draws: List<Int> }
 
 pub fn play_unguarded(stage: Stage, tape: Tape) -> List<List<Trip>> { run(stage, tape).trips }
 
-// The test fails if limbs collide, if a stroke is cut short, if the tank is overdrawn, or if some
-// limb isn't at rest when the tape ends.
+// The test fails if limbs collide, if a disabled one moves, if a stroke is cut short, if the tank
+// is overdrawn, or if some limb isn't at rest when the tape ends.
 pub fn run(stage: Stage, tape: Tape) -> Run {
   full = stage.air.tank * 1_000_000
   var tank = full, pistons = stage.limbs.map(_ => Piston {})
@@ -27,6 +27,7 @@ pub fn run(stage: Stage, tape: Tape) -> Run {
     for id, limb in stage.limbs {
       bit = tape.tracks[id].any(pulse => pulse.open <= frame < pulse.close)
       if bit == pistons[id].bit { continue }
+      expect not limb.is_disabled
       expect pistons[id].position == pistons[id].stroke
       pistons[id] = Piston {
         bit,

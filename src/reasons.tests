@@ -61,7 +61,8 @@ fn turns(gestures: [Gesture]) -> List<Size> {
 }
 
 // Expects a gesture to be called too quick or blocked, or to give way, exactly when one that was
-// kept before its turn makes it so, with the right shortfall, limb or beat.
+// kept before its turn makes it so, with the right shortfall, limb or beat. But one that needs a
+// disabled limb is called disabled if that's its own, and otherwise blocked by it.
 pub fn expect_true_reasons(stage: Stage, gestures: [Gesture], slots: [Slot]) {
   all_needs = needs_of(stage, gestures)
   var kept = List<Size>()
@@ -71,7 +72,12 @@ pub fn expect_true_reasons(stage: Stage, gestures: [Gesture], slots: [Slot]) {
     last = before.filter(other => gestures[other].limb == gestures[at].limb).max()
     culprits = before.filter(other => is_in_the_way(stage, all_needs[other], own))
     victims = kept.filter(other => other > at and rules_out(stage, own, all_needs[other]))
-    if last is some(other) and all_needs[other][0].home > own[0].open {
+    stuck = own.filter(need => stage.limbs[need.limb].is_disabled)
+    if stage.limbs[gestures[at].limb].is_disabled {
+      expect slots[at] == :refused(:disabled)
+    } else if not stuck.is_empty() {
+      expect stuck.any(need => slots[at] == :refused(:blocked(need.limb)))
+    } else if last is some(other) and all_needs[other][0].home > own[0].open {
       expect slots[at] == :refused(:too_quick(all_needs[other][0].home - own[0].open))
     } else if not culprits.is_empty() {
       expect culprits.any(other => slots[at] == :refused(:blocked(gestures[other].limb)))
@@ -90,6 +96,7 @@ fn played_with_endless_air(stage: Stage, gestures: [Gesture]) -> List<Bool> {
   all_needs = needs_of(stage, gestures)
   var kept = List<Size>()
   for at in turns(gestures) {
+    if all_needs[at].any(need => stage.limbs[need.limb].is_disabled) { continue }
     if not kept.any(
       other => rules_out(stage, all_needs[min(at, other)], all_needs[max(at, other)])
     ) {

@@ -14,10 +14,10 @@ import ./frames
 import ./player { Player }
 import ./precedence
 import ./retreat { Retreat }
-import ./schedule { Schedule, Slot }
+import ./schedule { Refusal, Schedule, Slot }
 import ./script { Gesture, Rank, Script }
 import ./spare_air { Span, SpareAir }
-import ./stage { Stage }
+import ./stage { LimbId, Stage }
 import ./tape { Tape }
 import ./trip_log { Trip }
 
@@ -38,7 +38,35 @@ pub data TooLong {}
 // planned by. The same gestures and the same forecast always give it again.
 data Draft { recording: Recording, forecast: Forecast }
 
+// The gestures that need a disabled limb are set aside, so the rest are settled as if they'd been
+// erased.
 pub fn record(stage: Stage, script: Script, patience: Int = default_patience) -> Recording {
+  refusals = List.filled_by(stage.limbs.size, limb => why_immobile(stage, limb))
+  playable = script.gestures.filter(gesture => refusals[gesture.limb] is none)
+  settled = settle(stage, Script { length: script.length, gestures: playable }, patience)
+
+  var slots = List<Slot>(), next = 0
+  for gesture in script.gestures {
+    if refusals[gesture.limb] is some(refusal) {
+      slots.push(:refused(refusal))
+    } else {
+      slots.push(settled.slots[next])
+      next += 1
+    }
+  }
+
+  Recording { tape: take settled.tape, slots }
+}
+
+// Returns why a limb can make no gesture at all, if it can't. A disabled support is stuck in the
+// very pose that the limb would collide with.
+fn why_immobile(stage: Stage, limb: LimbId) -> Refusal? {
+  if stage.limbs[limb].is_disabled { return :disabled }
+  support = try stage.supports[limb].first_where(support => stage.limbs[support].is_disabled)
+  :blocked(support)
+}
+
+fn settle(stage: Stage, script: Script, patience: Int) -> Recording {
   silence = Recording {
     tape: player.tape_of(stage.limbs.map(_ => List<Trip>()), script.length),
     slots: List.filled(script.gestures.size, :refused(:short_of_air)),

@@ -1,7 +1,7 @@
 import random
 import ./model
 import ./reasons
-import ./samples { arm, bear }
+import ./samples { arm, bear, hat, head }
 
 // The arm uses 200 ml for each hit, and has a hit every 600 ms, at beats 100, 160 and so on.
 fn drum(air: Str, hits: Int) -> (Recording, List<Trip>) {
@@ -255,4 +255,39 @@ test "a lower rank gets spare air, though the higher ones were timed for a sag t
   )
   (stage, script) = ranked_overload(seed, style)
   expect_true_ranked_refusals(stage, script)
+}
+
+test "with disabled limbs, each reason is true, and the rest is as if they'd been erased" (
+  seed: u32,
+) {
+  var rng = random.new(seed)
+  (whole, broken) = samples.random_breakdown(edit rng)
+  song = samples.random_script(edit rng, whole.limbs.size)
+  script = samples.with_random_ranks(edit rng, song)
+  recording = record(broken, script)
+  reasons.expect_true_reasons(broken, script.gestures, recording.slots)
+  _ = landed(broken, script, recording)
+
+  var rest = List<Gesture>(), slots = List<Slot>()
+  for at, gesture in script.gestures {
+    needed = [gesture.limb] + broken.supports[gesture.limb]
+    if needed.any(limb => broken.limbs[limb].is_disabled) { continue }
+    rest.push(gesture)
+    slots.push(recording.slots[at])
+  }
+
+  expect record(whole, Script { ..script, gestures: rest }) == Recording { ..recording, slots }
+}
+
+test "a gesture is blocked by the nearest of its supports that's disabled" {
+  (lines, culprit) =
+    each(("disable head", head), ("disable hat", hat), ("disable head\ndisable hat", hat))
+  stage = bear(more: """
+    limb plume flat raised out 100ms back 100ms hose 0ms air 100ml
+    clash plume raised hat on
+    {lines}
+    """)
+  recording = record(stage, script.parse(stage, "part a 1/beat\nplume X\nplay 60bpm a"))
+  expect recording.slots == [:refused(:blocked(culprit))]
+  expect recording.tape.tracks.all(track => track.is_empty())
 }

@@ -83,6 +83,7 @@ table kind(outcome: Outcome) -> Str {
   :left_out(:blocked(_))     => "blocked"
   :left_out(:gave_way(_, _)) => "gave way"
   :left_out(:short_of_air)   => "short of air"
+  :left_out(:disabled)       => "disabled"
 }
 
 pub fn Report.line(self, gesture: Gesture, outcome: Outcome) -> Text {
@@ -93,6 +94,7 @@ pub fn Report.line(self, gesture: Gesture, outcome: Outcome) -> Text {
     :left_out(:blocked(by)) => "{@stage.limbs[by].name} is in the way"
     :left_out(:gave_way(to, beat)) => "to {@stage.limbs[to].name} at {frames.clock(beat)}"
     :left_out(:short_of_air) => "the compressor can't keep up"
+    :left_out(:disabled) => "its valve stays shut"
   }
 
   place = "{frames.clock(gesture.beat)}  line {gesture.line.text().pad_end(4)}"

@@ -27,6 +27,18 @@ pub fn bear(air: Str = plenty, more: Str = "") -> Stage {
 // Returns a stage of up to six limbs, named by number, with habits and both kinds of clash.
 // Unless it's given `air`, it may well run short when it's busy.
 pub fn random_stage(edit rng: random.Rng, air: Text? = none) -> Stage {
+  stage.parse(random_stage_text(edit rng, air))
+}
+
+// Returns a random stage, and the same one with at least one limb disabled.
+pub fn random_breakdown(edit rng: random.Rng) -> (Stage, Stage) {
+  var text = random_stage_text(edit rng, none)
+  whole = stage.parse(text)
+  for _ in 0..rng.between(1, 2) { text += "disable {rng.below(whole.limbs.size)}\n" }
+  (whole, stage.parse(text))
+}
+
+fn random_stage_text(edit rng: random.Rng, air: Text?) -> Text {
   count = rng.between(1, 6)
   compressor = if rng.chance(0.5) { rng.between(20, 400) } else { rng.between(400, 6000) }
   supply = air else "tank {count * rng.between(200, 600)}ml compressor {compressor}ml/s"
@@ -47,7 +59,7 @@ pub fn random_stage(edit rng: random.Rng, air: Text? = none) -> Stage {
     text = longer
   }
 
-  stage.parse(text)
+  text
 }
 
 // Returns a tape that pays no heed to any stage.

@@ -10,9 +10,10 @@ import ./trip_log { Trip }
 
 pub type Refusal =
   | too_quick(short_by: Int)  // Its cylinder needs this many more frames after its last gesture.
-  | blocked(by: LimbId)  // A gesture of this limb is in the way.
+  | blocked(by: LimbId)  // This limb is in the way, with a gesture or as a disabled support.
   | gave_way(to: LimbId, beat: Size)  // It would cost a later gesture, of a higher rank, its beat.
   | short_of_air  // It would fit, if the pressure held up.
+  | disabled  // Its own limb is disabled.
 
 // What became of a gesture. If it's booked, this is the frame in which its valve opens.
 pub type Slot = booked(open: Size) | refused(Refusal)

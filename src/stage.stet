@@ -20,8 +20,9 @@ pub data Limb {
   out_pose: Text,
   out: Travel,  // How long each stroke takes at working pressure.
   back: Travel,
-  hose: Delay,       // How long after the valve switches the cylinder starts to move.
-  air: Milliliters,  // What each stroke draws from the tank.
+  hose: Delay,                // How long after the valve switches the cylinder starts to move.
+  air: Milliliters,           // What each stroke draws from the tank.
+  is_disabled: Bool = false,  // It's broken, so it stays at rest with its valve shut.
 }
 
 // The compressor adds `compressor` to the tank each second, until it's full.
@@ -98,7 +99,8 @@ pub fn parse(text: Str) -> Stage {
       "limb" => limbs.push(parse_limb(line, limbs))
       "clash" => clashes.push(parse_clash(line, limbs))
       "idle" => habits.push(parse_habit(line, limbs))
-      else => fail line.mistake("expected air, limb, clash or idle")
+      "disable" => disable(line, edit limbs)
+      else => fail line.mistake("expected air, limb, clash, idle or disable")
     }
   }
 
@@ -182,6 +184,12 @@ fn parse_habit(line: Line, limbs: [Limb]) -> Habit {
     interval: line.duration(interval, 1s, 24h),
     hold: line.duration(hold, 0s, 10s),
   }
+}
+
+fn disable(line: Line, edit limbs: [Limb]) {
+  [_, name] = line.words else fail line.mistake("expected a line like: disable bear.cymbal")
+  limb = find_limb(limbs, line, name)
+  limbs[limb].is_disabled = true
 }
 
 // Fails if the clashes leave some limb with no way to move.

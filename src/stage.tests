@@ -87,3 +87,15 @@ test "an idle line gives a limb a habit" {
   expect refusal(three_limbs([]) + "idle b").starts_with("5: expected a line like: idle")
   expect refusal(three_limbs([]) + "idle d every 4s hold 0s") == "5: there's no limb d"
 }
+
+test "a disable line marks its limb, and may be repeated" {
+  stage = parse(three_limbs([]) + "disable c\ndisable a\ndisable c")
+  expect stage.limbs.map(limb => limb.is_disabled) == [true, false, true]
+}
+
+test "a mistake in a disable line is refused" {
+  expect refusal(three_limbs([]) + each("disable", "disable a b"))
+    == "5: expected a line like: disable bear.cymbal"
+  expect refusal(three_limbs([]) + "disable d") == "5: there's no limb d"
+  expect refusal(air_line + "disable a\n" + limb_line("a")) == "2: there's no limb a"
+}
