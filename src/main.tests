@@ -648,3 +648,110 @@ test "taking a disable line out brings back the same tape and report" with scena
     expect (run_command("record stage show -o tape"), read_file_bytes("tape")) == before
   })
 }
+
+test "a disabled limb doesn't blink, and disabled ornaments leave the exit code 0" with scenarios {
+  lines = """
+    disable bear.lids
+    idle bear.lids every 2s hold 60ms
+    disable bear.cymbal
+    disable bear.lids
+    """
+  show = """
+    part a 1/beat
+      bear.kick   x.x.
+      bear.cymbal .o..
+    play 60bpm a*3
+    """
+  with_show(drummer + lines, show, () => {
+    expect run_command("record stage show --problems") == CommandResult {
+      stdout: """
+        0:00:02.00  line 3     bear.cymbal struck  disabled: its valve stays shut
+        0:00:06.00  line 3     bear.cymbal struck  disabled: its valve stays shut
+        0:00:10.00  line 3     bear.cymbal struck  disabled: its valve stays shut
+        Gestures: 6 on the beat, 3 disabled
+        Ornaments: 0 of 3 on the beat
+        Tape: 0:00:13.00 long, in 29 bytes
+        Played: 6 moves from the tape and 0 idle, all at rest by 0:00:13.00
+        Air: the tank was 100% full at its lowest
+        Interlock: 0 moves held back
+
+        """,
+    }
+  })
+}
+
+test "an earlier tape plays without a disabled limb's moves, but still has them" with scenarios {
+  show = """
+    part a 2/beat
+      bear.kick   x.x. x.x.
+      bear.cymbal x... o...
+    play 120bpm a
+    """
+  with_show(drummer, show, () => {
+    write_file("broken", no_cymbal)
+    expect run_command("record stage show -o tape --worn broken") == CommandResult {
+      exit_code: 1,
+      stdout: """
+        0:00:01.00  line 2     bear.kick down      on the beat: opened 70 ms ahead
+        0:00:01.00  line 3     bear.cymbal struck  missed: it couldn't set off in time
+        0:00:01.50  line 2     bear.kick down      on the beat: opened 70 ms ahead
+        0:00:02.00  line 2     bear.kick down      on the beat: opened 70 ms ahead
+        0:00:02.00  line 3     bear.cymbal struck  missed: it couldn't set off in time
+        0:00:02.50  line 2     bear.kick down      on the beat: opened 70 ms ahead
+        Gestures: 4 on the beat, 2 missed
+        Ornaments: 0 of 1 on the beat
+        Tape: 0:00:03.00 long, in 32 bytes
+        Played: 4 moves from the tape and 0 idle, all at rest by 0:00:03.00
+        Air: the tank was 100% full at its lowest
+        Interlock: 0 moves held back
+
+        """,
+    }
+
+    expect run_command("play broken tape") == CommandResult {
+      stdout: """
+        Played: 4 moves from the tape and 0 idle, all at rest by 0:00:03.00
+        Air: the tank was 100% full at its lowest
+        Interlock: 0 moves held back
+
+        """,
+    }
+
+    expect run_command("bits broken tape") == CommandResult {
+      stdout: """
+        # bear.kick bear.cymbal bear.head bear.lids
+        0:00:00.87  0100
+        0:00:00.93  1100
+        0:00:01.00  0000
+        0:00:01.43  1000
+        0:00:01.50  0000
+        0:00:01.87  0100
+        0:00:01.93  1100
+        0:00:02.00  0000
+        0:00:02.43  1000
+        0:00:02.50  0000
+
+        """,
+    }
+  })
+}
+
+test "on an earlier tape, a limb whose support is disabled is held back" with scenarios {
+  with_band(() => {
+    write_file("broken", bear + "\ndisable head")
+    recorded = run_command("record bear bow -o tape --worn broken --problems")
+    expect recorded.stdout.starts_with(
+      "0:00:04.00  line 3     hat tipped  missed: it couldn't set off in time\n"
+    )
+
+    expect run_command("play broken tape") == CommandResult {
+      exit_code: 1,
+      stdout: """
+        Played: 2 moves from the tape and 0 idle, all at rest by 0:00:08.00
+        Air: the tank was 97% full at its lowest
+        Interlock: 1 move held back
+
+        """,
+    }
+  })
+}

@@ -28,7 +28,8 @@ pub type Performance { pub readonly run: Player, preview: Preview, idler: Idler 
 
 // The same seed gives the same idle gestures.
 pub fn Performance.new(stage: Stage, tape: Tape, seed: Int) -> Performance {
-  preview = Preview.new(stage, tape)
+  // The interlock would stop a disabled limb too, but its moves aren't to count as held back.
+  preview = Preview.new(stage, tape.without_disabled(stage))
 
   // It plays the moves that the interlock let through in the preview. Otherwise an idle gesture
   // could clear the way for one that was held back.

@@ -88,3 +88,29 @@ test "a stop sends idle limbs home too, and no more set off" (seed: u32) {
   expect model.play_unguarded(stage, player.tape_of(show.run.trips, 0)) == show.run.trips
   expect show.run.trips.all(own => own.all(trip => trip.open < stop))
 }
+
+test "any tape plays as though it had no moves for the disabled limbs" (
+  seed: u32,
+  is_scripted: Bool,
+) {
+  var rng = random.new(seed)
+  (whole, broken) = samples.random_breakdown(edit rng)
+  tape = if is_scripted {
+    recorder.record(whole, samples.random_script(edit rng, whole.limbs.size)).tape
+  } else {
+    samples.random_tape(edit rng, whole.limbs.size)
+  }
+
+  var tracks = copy tape.tracks
+  for id, limb in broken.limbs {
+    if limb.is_disabled { tracks[id].clear() }
+  }
+
+  var plain = Player.new(whole, Tape { length: tape.length, tracks })
+  while not plain.is_finished() { _ = plain.step() }
+
+  show = performed(broken, tape, seed)
+  expect show.scripted_trips() == plain.trips and show.run.frame == plain.frame
+  expect show.held_count() == plain.held_at.size
+  expect model.play_unguarded(broken, player.tape_of(show.run.trips, 0)) == show.run.trips
+}

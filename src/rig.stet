@@ -1,5 +1,6 @@
 // The simulated machinery: valves, hoses, cylinders and the tank that they share. Its interlock is
-// the only way to switch a valve, and refuses any move that could end in a collision.
+// the only way to switch a valve, and refuses any move that could end in a collision, or that's a
+// disabled limb's.
 //
 // A regulator gives the cylinders working pressure while the tank is at least half full. Below
 // that they slow down in proportion, so a busy passage makes every limb sluggish.
@@ -148,10 +149,11 @@ fn Rig.takes_up(self, pose: Pose) -> Bool {
   cylinder.valve == pose.is_out or cylinder.steps_left > 0
 }
 
-// A limb may set off if it has finished its last stroke, and nothing is in its way.
+// A limb may set off if it isn't disabled, has finished its last stroke, and nothing is in its way.
 pub fn Rig.may_switch(self, limb: LimbId) -> Bool {
   claim result == is_free(self, limb)
 
+  if @stage.limbs[limb].is_disabled { return false }
   @cylinders[limb].steps_left == 0 and @clashes_of[limb].all(clash => {
     not @takes_up(if clash.first.limb == limb { clash.second } else { clash.first })
   })
@@ -159,6 +161,7 @@ pub fn Rig.may_switch(self, limb: LimbId) -> Bool {
 
 pub spec fn is_free(rig: Rig, limb: Int) -> Bool {
   cylinder = rig.cylinders.get(limb) else return false
+  if rig.stage.limbs[limb].is_disabled { return false }
   cylinder.steps_left == 0 and every clash in rig.stage.clashes {
     (if clash.first.limb == limb { is_clear_of(rig.cylinders, clash.second) })
       and (if clash.second.limb == limb { is_clear_of(rig.cylinders, clash.first) })

@@ -62,3 +62,9 @@ test "a support goes out first, and comes home last" {
   expect rig.switch(head)
   expect not rig.switch(hat)
 }
+
+test "a disabled limb's valve stays shut" {
+  var rig = Rig.new(bear(more: "disable arm"))
+  expect not rig.switch(arm) and rig.is_at_rest()
+  expect rig.switch(head)
+}

@@ -46,7 +46,9 @@ pub type Stage {
   // For each limb, its supports and theirs in turn, with each one before those that support it.
   pub readonly supports: List<List<LimbId>>,
 } where supports.size == limbs.size and every clash in clashes { is_sound(clash, supports) }
-  claim every habit in @habits { habit.limb < @limbs.size }
+  claim every habit in @habits {
+    habit.limb < @limbs.size and not @limbs[habit.limb].is_disabled
+  }
   claim 2 * @limbs.sum(limb => Int(limb.air)) <= @air.tank
 
 // A limb always has more supports than any of its supports has, so they can't form a circle.
@@ -111,6 +113,7 @@ pub fn parse(text: Str) -> Stage {
     fail Mistake { line: none, message: "the tank has to hold two strokes of every limb" }
   }
 
+  habits.retain(habit => not limbs[habit.limb].is_disabled)
   supports = find_supports(limbs, clashes)
   Stage { air: supply, limbs, clashes, habits, supports }
 }

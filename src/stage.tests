@@ -99,3 +99,9 @@ test "a mistake in a disable line is refused" {
   expect refusal(three_limbs([]) + "disable d") == "5: there's no limb d"
   expect refusal(air_line + "disable a\n" + limb_line("a")) == "2: there's no limb a"
 }
+
+test "a disabled limb has no habits, whichever line comes first" {
+  (blink, glance) = ("idle a every 4s hold 0s\n", "idle b every 9s hold 1s\n")
+  expect parse(three_limbs([]) + blink + "disable a\n" + glance + blink).habits
+    == [Habit { limb: 1, interval: 900, hold: 100 }]
+}

@@ -1,6 +1,6 @@
 // A show tape has one bit for each valve in each frame. Bits seldom change, so each valve's track
 // is kept as its runs of ones.
-import ./stage { LimbId }
+import ./stage { LimbId, Stage }
 
 // The bit is 1 from the frame `open`, and 0 again from the frame `close`.
 pub data Pulse { open: Size, close: Size }
@@ -24,6 +24,17 @@ pub spec fn is_track(track: [Pulse], length: Int) -> Bool {
   every at, pulse in track {
     pulse.open < pulse.close < length and (at == 0 or track[at - 1].close < pulse.open)
   }
+}
+
+// Returns the tape with no moves for the limbs that a stage disables.
+pub fn Tape.without_disabled(self, stage: Stage) -> Tape {
+  require @tracks.size == stage.limbs.size
+
+  tracks = List.filled_by(@tracks.size, limb => {
+    if stage.limbs[limb].is_disabled { List<Pulse>() } else { copy @tracks[limb] }
+  })
+
+  Tape { length: @length, tracks }
 }
 
 // A change of one valve's bit.
