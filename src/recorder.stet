@@ -42,6 +42,8 @@ data Draft { recording: Recording, forecast: Forecast }
 // erased.
 pub fn record(stage: Stage, script: Script, patience: Int = default_patience) -> Recording {
   refusals = List.filled_by(stage.limbs.size, limb => why_immobile(stage, limb))
+  if refusals.all(refusal => refusal is none) { return settle(stage, script, patience) }
+
   playable = script.gestures.filter(gesture => refusals[gesture.limb] is none)
   settled = settle(stage, Script { length: script.length, gestures: playable }, patience)
 
