@@ -119,6 +119,7 @@ fn fidget_for(stage: Stage, habit: Habit, open: Size) -> Fidget {
 
 fn Idler.has_room(self, preview: Preview, fidget: Fidget, obstacles: [Pose]) -> Bool {
   proved require is_timed(fidget, preview.stage())
+    and not preview.stage().limbs[fidget.limb].is_disabled
     and preview.stage().lists_obstacles(fidget.limb, obstacles)
   claim if result {
     fits(fidget, preview) and every other in @fidgets { are_apart(other, fidget, preview.stage()) }

@@ -28,6 +28,8 @@ pub type Performance { pub readonly run: Player, preview: Preview, idler: Idler 
 
 // The same seed gives the same idle gestures.
 pub fn Performance.new(stage: Stage, tape: Tape, seed: Int) -> Performance {
+  claim result.run.rig.stage == stage
+
   // The interlock would stop a disabled limb too, but its moves aren't to count as held back.
   preview = Preview.new(stage, tape.without_disabled(stage))
 

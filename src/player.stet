@@ -151,11 +151,13 @@ pub spec fn follows_cues(cues: [Cue], frame: Size, was: [Bool], bits: [Bool]) ->
   }
 }
 
-// Whether the limbs that the bits would move are still, and each clash has one that stays clear.
+// Whether the limbs that the bits would move are still and not disabled, and each clash has one
+// that stays clear.
 pub spec fn can_follow(machinery: Rig, bits: [Bool]) -> Bool {
   bits.size == machinery.cylinders.size
     and (every limb, cylinder in machinery.cylinders {
-      cylinder.valve == bits[limb] or cylinder.steps_left == 0
+      cylinder.valve == bits[limb]
+        or (cylinder.steps_left == 0 and not machinery.stage.limbs[limb].is_disabled)
     })
     and every clash in machinery.stage.clashes {
       stays_clear_of(machinery, bits, clash.first) or stays_clear_of(machinery, bits, clash.second)

@@ -41,6 +41,14 @@ data Draft { recording: Recording, forecast: Forecast }
 // The gestures that need a disabled limb are set aside, so the rest are settled as if they'd been
 // erased.
 pub fn record(stage: Stage, script: Script, patience: Int = default_patience) -> Recording {
+  claim if succeeds {
+    every at, gesture in script.gestures {
+      if stage.limbs.get(gesture.limb) is some(limb) and limb.is_disabled {
+        result.slots.get(at) == :refused(:disabled)
+      }
+    }
+  }
+
   refusals = List.filled_by(stage.limbs.size, limb => why_immobile(stage, limb))
   if refusals.all(refusal => refusal is none) { return settle(stage, script, patience) }
 

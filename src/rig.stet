@@ -58,6 +58,11 @@ pub type Rig {
       and (cylinder.steps_left > 0 or cylinder.hose_left == 0)
   }
 
+  // Rule 9. A disabled limb is always standing at rest, with its valve shut.
+  claim every limb, cylinder in @cylinders {
+    if @stage.limbs[limb].is_disabled { not cylinder.valve and cylinder.steps_left == 0 }
+  }
+
   // No two limbs are ever in poses that clash, even partly.
   claim every clash in @stage.clashes {
     is_clear_of(@cylinders, clash.first) or is_clear_of(@cylinders, clash.second)

@@ -29,6 +29,10 @@ pub spec fn is_track(track: [Pulse], length: Int) -> Bool {
 // Returns the tape with no moves for the limbs that a stage disables.
 pub fn Tape.without_disabled(self, stage: Stage) -> Tape {
   require @tracks.size == stage.limbs.size
+  claim result.length == @length and result.tracks.size == @tracks.size
+  claim every limb, track in result.tracks {
+    if stage.limbs[limb].is_disabled { track.is_empty() } else { track == @tracks[limb] }
+  }
 
   tracks = List.filled_by(@tracks.size, limb => {
     if stage.limbs[limb].is_disabled { List<Pulse>() } else { copy @tracks[limb] }

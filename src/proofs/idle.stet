@@ -9,11 +9,13 @@ pub spec fn is_timed(fidget: Fidget, stage: Stage) -> Bool {
   land == open + limb.hose + limb.out and land <= close and home == close + limb.hose + limb.back
 }
 
-// For as long as the gesture lasts, the tape leaves its limb at rest and keeps out of its way.
+// The limb isn't disabled, and for as long as the gesture lasts, the tape leaves it at rest and
+// keeps out of its way.
 pub spec fn fits(fidget: Fidget, preview: Preview) -> Bool {
   Trip { open, home, .. } = fidget.trip
   own = Pose { limb: fidget.limb, is_out: true }
   is_timed(fidget, preview.stage())
+    and not preview.stage().limbs[fidget.limb].is_disabled
     and home <= preview.length
     and preview.is_clear_of(own, open, home)
     and every clash in preview.stage().clashes {

@@ -168,7 +168,8 @@ proof fn the_bits_are_safe(
   idle_limbs_are_spare(preview, fidgets, run.frame)
   prove bits_match(bits, preview, fidgets, run.frame)
   prove every limb, cylinder in run.rig.cylinders {
-    cylinder.valve == bits[limb] or cylinder.steps_left == 0
+    cylinder.valve == bits[limb]
+      or (cylinder.steps_left == 0 and not run.rig.stage.limbs[limb].is_disabled)
   }
 
   prove every clash in run.rig.stage.clashes {
