@@ -1,5 +1,6 @@
 #!/usr/bin/env python3
 """Runs the built program on a four-hour evening, in which no song is played twice."""
+import filecmp
 import os
 import random
 import re
@@ -115,3 +116,16 @@ for ranks in ["X", "Xx", "Xxo"]:
     landed = set(re.findall(r"^(\S+ +line \d+) .* on the beat: ", report, re.MULTILINE))
     assert higher < landed, sorted(higher - landed)[:10]
     higher = landed
+
+# With the cymbal disabled, that evening is recorded as if its rows were blank.
+with open("tired.stage") as source, open("broken.stage", "w") as file:
+    file.write(source.read() + "disable bear.cymbal\n")
+with open("blank.show", "w") as file:
+    file.write(re.sub(r"(?<=^bear\.cymbal ).*", lambda row: "." * len(row[0]), ranked, flags=re.M))
+
+broken = band("record", "broken.stage", "ranked.show", "-o", "broken.tape").stdout.splitlines()
+blank = band("record", "tired.stage", "blank.show", "-o", "blank.tape").stdout.splitlines()
+assert filecmp.cmp("broken.tape", "blank.tape", shallow=False)
+
+others = [line for line in broken[:-7] if not line.endswith("disabled: its valve stays shut")]
+assert len(others) < len(broken) - 7 and others == blank[:-7] and broken[-4:] == blank[-4:]
