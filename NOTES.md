@@ -1,11 +1,7 @@
 # Notes
 
 ## Open questions
-- **What becomes of a limb whose support is disabled?** The ticket settles the other gestures as if
-  the disabled limb's had been erased, but a support moves without being scripted. The wolf's guitar
-  can't go up while his head stays level, without breaking rule 1 or rule 9. So for now the stage is
-  accepted, and each of the guitar's gestures is left out as `blocked: wolf.head is in the way`. On
-  a tape that was made earlier, the interlock holds the guitar's moves back, and they're counted.
+None.
 
 ## Rules that must always hold
 1. Two limbs are never in poses that collide, even while they travel.
@@ -44,6 +40,8 @@
 - A disabled limb's gestures are always called disabled. One whose support is disabled, or its
   support's support, is always blocked by that limb, and of a chain of them the nearest is named.
   The rest are settled as if both kinds had been erased, with the same count-in.
+- A stage with a disabled support is accepted. On a tape that was made earlier, the interlock holds
+  back the moves of the limbs that lean on it, and they're counted.
 - A tape plays as though it had no moves for a disabled limb, and for just as long. The other limbs
   blink and glance as if that limb had no `idle` line.
 - With `--worn`, the first stage's `disable` lines decide what's recorded, and the worn one's decide
