@@ -58,8 +58,10 @@ test "accents and then ornaments are counted, if the show has any" {
     == ["Accents: 1 of 2 on the beat", "Ornaments: 0 of 1 on the beat"]
 }
 
-test "a tape has 48 KB for each five hours or part of them" {
+test "a tape has 48 KB for up to five hours, and then more in proportion" {
   expect tape_size(1_800_000, 49_152) == "Tape: 5:00:00.00 long, in 49,152 bytes\n"
   expect tape_size(1_800_000, 49_153).ends_with("bytes, which is over its budget of 49,152\n")
-  expect not tape_size(1_800_001, 49_153).contains("over") and not tape_size(0, 21).contains("over")
+  expect not tape_size(0, 21).contains("over") and not tape_size(1_800_100, 49_154).contains("over")
+  expect tape_size(1_800_100, 70_073)
+    == "Tape: 5:00:01.00 long, in 70,073 bytes, which is over its budget of 49,154\n"
 }

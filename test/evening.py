@@ -97,6 +97,15 @@ noise = band("record", STAGE, "noise.show", "--problems")
 assert noise.stdout.startswith("Gestures: 80000 on the beat\n"), noise.stdout
 assert noise.returncode == 1 and "over its budget of 49,152" in noise.stdout, noise.stdout
 
+# It's still too big if a pause makes the script five hours long, and the count-in takes it over.
+with open("noise.show") as file:
+    steps = len(file.read().split()[4])
+with open("noise.show", "a") as file:
+    file.write(f"pause {5 * 3600_000 - 10 * steps}ms\n")
+noise = band("record", STAGE, "noise.show", "--problems")
+assert re.search("Tape: 5:00:01.00 long, .* over its budget of 49,154", noise.stdout), noise.stdout
+assert noise.returncode == 1
+
 # The evening has all three ranks, and a compressor that's too small even for the accents.
 with open(STAGE) as source, open("tired.stage", "w") as file:
     file.write(source.read().replace("550ml/s", "200ml/s"))
