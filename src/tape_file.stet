@@ -24,7 +24,17 @@ pub table Unplayable | message: Str {
 }
 
 // The bytes that a tape of this length ought to fit in, which is 48 KB for each evening it takes.
-pub fn size_budget(length: Size) -> Int { 48 * 1024 * max(length.ceil_div(evening), 1) }
+pub fn size_budget(length: Size) -> Int {
+  // Rule 6. Up to five hours of tape may take 49,152 bytes.
+  claim if length <= 1_800_000 { result == 49_152 }
+
+  // A longer tape gets no more bytes for each hour than that, and is less than a byte short of it.
+  claim if length > 1_800_000 {
+    result * 1_800_000 <= length * 49_152 < (result + 1) * 1_800_000
+  }
+
+  48 * 1024 * max(length.ceil_div(evening), 1)
+}
 
 fn wiring(stage: Stage) -> u32 {
   crc.crc32(0, stage.limbs.map(limb => "{limb.name}\n").join(""))
