@@ -11,8 +11,8 @@ None.
    its air.
 4. Whenever the show is stopped, every limb gets back to rest, in an order that keeps rule 1.
 5. A tape plays back exactly the bits that were recorded, and a damaged one is refused.
-6. An evening's tape fits in 48 KB, or else it's saved and reported as too big. An evening is five
-   hours.
+6. An evening's tape fits in 48 KB, or else it's saved and reported as too big. An evening is up to
+   five hours of tape, with the count-in. A longer tape's budget grows in proportion, rounded down.
 7. A gesture that would land if every gesture of a lower rank were erased lands with them there too,
    on the stage that it's recorded for, with any air.
 8. With enough air, no gesture is left out that would fit with those on the tape. One that needs a

@@ -23,7 +23,7 @@ pub table Unplayable | message: Str {
   other_band         | "the tape was made for a stage with other limbs"
 }
 
-// The bytes that a tape of this length ought to fit in, which is 48 KB for each evening it takes.
+// The bytes that a tape of this length ought to fit in.
 pub fn size_budget(length: Size) -> Int {
   // Rule 6. Up to five hours of tape may take 49,152 bytes.
   claim if length <= 1_800_000 { result == 49_152 }
@@ -33,7 +33,7 @@ pub fn size_budget(length: Size) -> Int {
     result * 1_800_000 <= length * 49_152 < (result + 1) * 1_800_000
   }
 
-  48 * 1024 * max(length.ceil_div(evening), 1)
+  48 * 1024 * max(length, evening) / evening
 }
 
 fn wiring(stage: Stage) -> u32 {
