@@ -755,3 +755,61 @@ test "on an earlier tape, a limb whose support is disabled is held back" with sc
     }
   })
 }
+
+const light_arm = """
+  air tank 6000ml compressor 550ml/s
+  limb arm up down out 70ms back 90ms hose 20ms air 25ml
+  """
+
+test "a move counts once, though its opening and its closing both wait" with scenarios {
+  with_show(light_arm, "part a 1/beat\narm xxxx\nplay 300bpm a", () => {
+    write_file("worn", light_arm.replace("out 70ms", "out 80ms"))
+    expect run_command("record stage show -o tape --worn worn") == CommandResult {
+      exit_code: 1,
+      stdout: """
+        0:00:01.00  line 2     arm down  off the beat: opened 90 ms ahead, landed 10 ms late
+        0:00:01.20  line 2     arm down  off the beat: opened 80 ms ahead, landed 20 ms late
+        0:00:01.40  line 2     arm down  off the beat: opened 70 ms ahead, landed 30 ms late
+        0:00:01.60  line 2     arm down  off the beat: opened 60 ms ahead, landed 40 ms late
+        Gestures: 4 off the beat
+        Tape: 0:00:01.80 long, in 27 bytes
+        Played: 4 moves from the tape and 0 idle, all at rest by 0:00:01.80
+        Air: the tank was 100% full at its lowest
+        Interlock: 4 moves held back
+
+        """,
+    }
+
+    expect run_command("play worn tape --stop-at 1.25s") == CommandResult {
+      exit_code: 1,
+      stdout: """
+        Stopped at 0:00:01.25
+          0:00:01.22 to 0:00:01.33  arm up
+        Played: 2 moves from the tape and 0 idle, all at rest by 0:00:01.33
+        Air: the tank was 100% full at its lowest
+        Interlock: 2 moves held back
+
+        """,
+    }
+  })
+}
+
+test "only the move that waits for a slow return is held back" with scenarios {
+  with_show(light_arm, "part a 1/beat\narm x.xx\nplay 300bpm a", () => {
+    write_file("worn", light_arm.replace("back 90ms", "back 100ms"))
+    expect run_command("record stage show --worn worn") == CommandResult {
+      exit_code: 1,
+      stdout: """
+        0:00:01.00  line 2     arm down  on the beat: opened 90 ms ahead
+        0:00:01.40  line 2     arm down  on the beat: opened 90 ms ahead
+        0:00:01.60  line 2     arm down  off the beat: opened 80 ms ahead, landed 10 ms late
+        Gestures: 2 on the beat, 1 off the beat
+        Tape: 0:00:01.80 long, in 27 bytes
+        Played: 3 moves from the tape and 0 idle, all at rest by 0:00:01.80
+        Air: the tank was 100% full at its lowest
+        Interlock: 1 move held back
+
+        """,
+    }
+  })
+}
