@@ -114,3 +114,29 @@ test "any tape plays as though it had no moves for the disabled limbs" (
   expect show.held_count() == plain.held_at.size
   expect model.play_unguarded(broken, player.tape_of(show.run.trips, 0)) == show.run.trips
 }
+
+test "a move is held back once, if its valve didn't keep to its bit before the stop" (seed: u32) {
+  var rng = random.new(seed)
+  stage = samples.random_stage(edit rng)
+  tape = samples.random_tape(edit rng, stage.limbs.size)
+  stop = rng.below(2 * tape.length + 1)
+
+  // A valve that's still open from an earlier move misses this one.
+  var plain = Player.new(stage, tape), held = Set<(Int, Int)>()
+  for frame in 0..min(stop, tape.length) {
+    was_open = plain.rig.cylinders.map(cylinder => cylinder.valve)
+    _ = plain.step()
+    for limb, track in tape.tracks {
+      is_open = plain.rig.cylinders[limb].valve
+      for at, pulse in track {
+        opens_late = frame == pulse.open and (was_open[limb] or not is_open)
+        if opens_late or (frame == pulse.close and is_open) { _ = held.add((limb, at)) }
+      }
+    }
+  }
+
+  var show = Performance.new(stage, tape, seed)
+  while not show.is_finished() { show.step_or_stop(stop) }
+  expect show.held_count() <= tape.tracks.sum(track => track.size)
+  expect show.held_count() == held.size
+}

@@ -55,6 +55,9 @@ spec fn is_logged(switched: [Rig], trips: [List<Trip>]) -> Bool {
 pub fn Preview.new(stage: Stage, tape: Tape) -> Preview {
   claim result.starts[0] == Rig.new(stage)
 
+  // No more moves are held back than the tape has.
+  claim result.held_at.size <= tape.tracks.sum(track => track.size)
+
   var run = Player.new(stage, tape), draws = List<Int>()
   spec var starts: List<Rig> = [run.rig]
   spec var switched: List<Rig> = []
