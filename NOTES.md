@@ -67,6 +67,9 @@ None.
   figure may be playing. One that needs a support only happens while the tape has that out.
 - A tape plays on any stage that has the same limb names in the same order. If that stage is slower,
   each valve follows its bit as soon as it's safe, and a pulse that's over by then is missed.
+- A move is one pulse, out and back. It's held back once if its opening, its closing or both had to
+  wait, or if it was missed, as it also is when its valve is still open from the move before. After
+  a stop, only waits that began before it count.
 - A stage is refused if two rest poses clash, if its clashes leave a limb no way to move, if its tank
   can't hold two strokes of every limb, or if its compressor can't fill the tank in an hour.
   Disabling a limb changes none of that.

@@ -29,6 +29,7 @@ pub type Performance { pub readonly run: Player, preview: Preview, idler: Idler 
 // The same seed gives the same idle gestures.
 pub fn Performance.new(stage: Stage, tape: Tape, seed: Int) -> Performance {
   claim result.run.rig.stage == stage
+  claim result.preview.held_at.size <= tape.tracks.sum(track => track.size)
 
   // The interlock would stop a disabled limb too, but its moves aren't to count as held back.
   preview = Preview.new(stage, tape.without_disabled(stage))
@@ -93,6 +94,8 @@ pub fn Performance.idle_count(self) -> Int { @idler.opens.sum(own => own.size) }
 
 // How many of the tape's moves the interlock held back, before any stop.
 pub fn Performance.held_count(self) -> Int {
+  claim result <= @preview.held_at.size
+
   @preview.held_at.count(frame => frame < (@run.stopped_at else @run.frame))
 }
 

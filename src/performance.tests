@@ -71,7 +71,7 @@ test "idle gestures are safe, and change the timing of nothing on the tape" (
 
   show = performed(stage, tape, seed)
   expect show.scripted_trips() == plain.trips and show.run.frame == plain.frame
-  expect show.held_count() == plain.held_at.size
+  expect show.held_count() == Preview.new(stage, tape).held_at.size
   expect model.play_unguarded(stage, player.tape_of(show.run.trips, 0)) == show.run.trips
 }
 
@@ -106,12 +106,13 @@ test "any tape plays as though it had no moves for the disabled limbs" (
     if limb.is_disabled { tracks[id].clear() }
   }
 
-  var plain = Player.new(whole, Tape { length: tape.length, tracks })
+  erased = Tape { length: tape.length, tracks }
+  var plain = Player.new(whole, erased)
   while not plain.is_finished() { _ = plain.step() }
 
   show = performed(broken, tape, seed)
   expect show.scripted_trips() == plain.trips and show.run.frame == plain.frame
-  expect show.held_count() == plain.held_at.size
+  expect show.held_count() == Preview.new(whole, erased).held_at.size
   expect model.play_unguarded(broken, player.tape_of(show.run.trips, 0)) == show.run.trips
 }
 

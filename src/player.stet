@@ -10,8 +10,7 @@ import ./trip_log { Trip, is_log_of, keeps_past, phase_in, phase_of }
 pub type Player {
   pub readonly rig: Rig,
   pub readonly frame: Size = 0,
-  pub readonly trips: List<List<Trip>>,   // Each limb's log.
-  pub readonly held_at: List<Size> = [],  // The frame of each cue that had to wait.
+  pub readonly trips: List<List<Trip>>,  // Each limb's log.
   pub readonly lowest_tank: Int,
   pub readonly stopped_at: Size? = none,
   pub readonly length: Size,
@@ -44,7 +43,7 @@ pub type Player {
 pub fn Player.new(stage: Stage, tape: Tape) -> Player {
   require tape.tracks.size == stage.limbs.size
   claim result.rig == Rig.new(stage) and result.length == tape.length and result.cues == tape.cues()
-  claim result.frame == 0 and result.stopped_at is none and result.held_at.is_empty()
+  claim result.frame == 0 and result.stopped_at is none
   claim every bit in result.bits { not bit }
 
   machinery = Rig.new(stage)
@@ -93,11 +92,6 @@ pub fn Player.step(edit self) -> Int {
     every limb, cylinder in @switched.cylinders { cylinder.valve == @bits[limb] }
   }
 
-  // A move is only counted as held back if it was.
-  claim @held_at == old @held_at or any cue in @cues {
-    cue.frame == old @frame and @switched.cylinders[cue.limb].valve != cue.bit
-  }
-
   // The log says what each limb did in this frame, and what it said of earlier ones still stands.
   claim every limb, cylinder in @switched.cylinders {
     phase_in(@trips[limb], old @frame) == phase_of(cylinder)
@@ -121,9 +115,6 @@ pub fn Player.step(edit self) -> Int {
 
   if @frame >= @length { @clear_bits() }
   if not @waiting.is_empty() { @switch_valves() }
-  for cue in @cues[@next_cue..due_end] {
-    if @rig.cylinders[cue.limb].valve != cue.bit { @held_at.push(@frame) }
-  }
 
   proof if (old @rig).moving.is_empty() and not (old @rig).is_at_rest() {
     rig.some_limb_may_go_home(old @rig)

@@ -1,5 +1,6 @@
 import random
 import ./model
+import ./preview { Preview }
 import ./samples { arm, bear, hat, head }
 
 fn played(stage: Stage, tape: Tape) -> Player {
@@ -15,21 +16,30 @@ fn bear_tape(pulses: [(LimbId, Size, Size)]) -> Tape {
   Tape { length: 300, tracks }
 }
 
+fn held_at(stage: Stage, tape: Tape) -> List<Size> { Preview.new(stage, tape).held_at }
+
 test "a limb follows its bit" {
-  player = played(bear(), bear_tape([(arm, 10, 50)]))
+  tape = bear_tape([(arm, 10, 50)])
+  player = played(bear(), tape)
   expect player.trips == [[Trip { open: 10, land: 23, close: 50, home: 73 }], [], []]
-  expect player.held_at.size == 0 and player.frame == 300
+  expect held_at(bear(), tape) == [] and player.frame == 300
 }
 
 test "a move that would collide waits until the way is clear" {
-  player = played(bear(), bear_tape([(arm, 10, 50), (head, 60, 200)]))
-  expect player.trips[head] == [Trip { open: 73, land: 103, close: 200, home: 230 }]
-  expect player.held_at.size == 1
+  tape = bear_tape([(arm, 10, 50), (head, 60, 200)])
+  expect played(bear(), tape).trips[head] == [Trip { open: 73, land: 103, close: 200, home: 230 }]
+  expect held_at(bear(), tape) == [60]
 }
 
 test "a pulse that ends before the way is clear is missed" {
-  player = played(bear(), bear_tape([(hat, 10, 50)]))
-  expect player.trips == [[], [], []] and player.held_at.size == 1
+  tape = bear_tape([(hat, 10, 50)])
+  expect played(bear(), tape).trips == [[], [], []] and held_at(bear(), tape) == [10]
+}
+
+test "a pulse that begins before the last one could end is missed" {
+  tape = bear_tape([(arm, 10, 15), (arm, 20, 50)])
+  expect played(bear(), tape).trips[arm] == [Trip { open: 10, land: 23, close: 50, home: 73 }]
+  expect held_at(bear(), tape) == [15, 20]
 }
 
 test "the player goes on past the end of the tape until every limb is home" {
@@ -47,7 +57,7 @@ test "whatever is on a tape, what the valves do is safe without the interlock" (
   expect model.play_unguarded(stage, as_played) == trips
 
   again = played(stage, as_played)
-  expect again.trips == trips and again.held_at.size == 0
+  expect again.trips == trips and held_at(stage, as_played) == []
 }
 
 test "a stop at any frame gets every limb home safely, and starts nothing new" (seed: u32) {

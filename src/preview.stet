@@ -10,7 +10,7 @@ import ./trip_log { Trip, is_log_of, phase_in, phase_of, resting }
 pub type Preview {
   pub readonly length: Size,
   pub readonly trips: List<List<Trip>>,
-  pub readonly held_at: List<Size>,
+  pub readonly held_at: List<Size>,  // When each move that was held back first had to wait.
   pub readonly needed: List<Int>,
 
   // The rig at the start of each frame and at the end, and in each frame once its valves switched.
@@ -77,10 +77,43 @@ pub fn Preview.new(stage: Stage, tape: Tape) -> Preview {
   Preview {
     length: run.frame,
     trips: run.trips,
-    held_at: run.held_at,
+    held_at: first_waits(tape, run.trips),
     needed: air_needed(draws, rig.refill_per_frame(stage), rig.working_level(stage)),
     starts: proof_only(starts),
     switched: proof_only(switched),
+  }
+}
+
+fn first_waits(tape: Tape, trips: [List<Trip>]) -> List<Size> {
+  proved require every own in trips { opens_in_order(own) }
+  claim result.size <= tape.tracks.sum(track => track.size)
+
+  var frames = List<Size>()
+  for limb, track in tape.tracks {
+    invariant frames.size <= tape.tracks[..limb].sum(each => each.size)
+
+    frames.append(track.filter_map(pulse => first_wait(pulse, trips[limb])))
+  }
+
+  frames
+}
+
+// Returns the frame in which a limb's valve first failed to follow a pulse, if it did.
+fn first_wait(pulse: Pulse, trips: [Trip]) -> Size? {
+  proved require opens_in_order(trips)
+
+  // A move is held back unless its valve opened and closed just when its bit did.
+  claim (result is none) == trips.any(trip => trip.open == pulse.open and trip.close == pulse.close)
+
+  next = trips.get(trips.partition_point(trip => trip.open < pulse.open))
+  trip = next else return pulse.open
+  if trip.open != pulse.open { return pulse.open }
+  if trip.close != pulse.close { pulse.close } else { none }
+}
+
+spec fn opens_in_order(trips: [Trip]) -> Bool {
+  every later, trip in trips {
+    every at in 0..later { trips[at].open < trip.open }
   }
 }
 

@@ -79,8 +79,7 @@ spec fn others_match(
 
 // This holds at the start of each frame.
 spec fn is_in_step(run: Player, preview: Preview, fidgets: [Fidget]) -> Bool {
-  run.held_at.is_empty()
-    and (every limb, cylinder in run.rig.cylinders { run.bits[limb] == cylinder.valve })
+  (every limb, cylinder in run.rig.cylinders { run.bits[limb] == cylinder.valve })
     and starts_in_step(run.rig, preview, fidgets, run.frame)
 }
 
