@@ -813,3 +813,42 @@ test "only the move that waits for a slow return is held back" with scenarios {
     }
   })
 }
+
+test "a pause lasts exactly as long as it says" with scenarios {
+  show = "part a 4/beat\narm x...\nplay 120bpm a" + "\npause 125ms\nplay 120bpm a".repeat(2)
+  with_show(light_arm, show, () => {
+    expect run_command("record stage show") == CommandResult {
+      stdout: """
+        0:00:01.00  line 2     arm down  on the beat: opened 90 ms ahead
+        0:00:01.63  line 2     arm down  on the beat: opened 90 ms ahead
+        0:00:02.25  line 2     arm down  on the beat: opened 90 ms ahead
+        Gestures: 3 on the beat
+        Tape: 0:00:02.75 long, in 27 bytes
+        Played: 3 moves from the tape and 0 idle, all at rest by 0:00:02.75
+        Air: the tank was 100% full at its lowest
+        Interlock: 0 moves held back
+
+        """,
+    }
+  })
+}
+
+test "each beat and the tape's length are rounded to the nearest frame" with scenarios {
+  show = "part a 1/beat\narm x\n{"play 60bpm a\npause 333ms\n".repeat(3)}play 60bpm a\npause 3ms"
+  with_show(light_arm, show, () => {
+    expect run_command("record stage show") == CommandResult {
+      stdout: """
+        0:00:01.00  line 2     arm down  on the beat: opened 90 ms ahead
+        0:00:02.33  line 2     arm down  on the beat: opened 90 ms ahead
+        0:00:03.67  line 2     arm down  on the beat: opened 90 ms ahead
+        0:00:05.00  line 2     arm down  on the beat: opened 90 ms ahead
+        Gestures: 4 on the beat
+        Tape: 0:00:06.00 long, in 28 bytes
+        Played: 4 moves from the tape and 0 idle, all at rest by 0:00:06.00
+        Air: the tank was 100% full at its lowest
+        Interlock: 0 moves held back
+
+        """,
+    }
+  })
+}

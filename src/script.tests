@@ -34,6 +34,11 @@ test "a tempo that doesn't fit the frames doesn't drift" {
   expect script.gestures[13_560].beat == 100 + 2 * 60 * 60 * 100
 }
 
+test "a hundred pauses that don't fit the frames don't drift" {
+  text = "part a 4/beat\narm x...\nplay 120bpm a" + "\npause 125ms\nplay 120bpm a".repeat(100)
+  expect parse(bear(), text).gestures[100].beat == 6350
+}
+
 test "the count-in is long enough for the slowest limb and its supports" {
   slow =
     bear(more: "limb lift down up out 1900ms back 1s hose 0ms air 1ml\nclash head bowed lift down")
