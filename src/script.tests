@@ -39,6 +39,45 @@ test "a hundred pauses that don't fit the frames don't drift" {
   expect parse(bear(), text).gestures[100].beat == 6350
 }
 
+type Tempo = Int where 1 <= it <= 10
+type Item = play(tempo: Tempo, repeats: Tempo) | pause(ms: u16)
+
+// Time is counted here in ticks of 1/7,560 ms, so that every step is a whole number of them.
+test "every beat, release and length is the frame nearest to its exact time" (items: List<Item>) {
+  ticks_per_frame = 75_600
+  var text = "part a 3/beat\narm .x-.\n", now = 7560 * 1000, exact = List<Int>()
+  for item in items {
+    match item {
+      :pause(ms) => {
+        text += "pause {ms}ms\n"
+        now += 7560 * Int(ms)
+      }
+      :play(tempo, repeats) => {
+        text += "play {60 * tempo}bpm a*{repeats}\n"
+        step = 2520 * 1000 / tempo
+        for _ in 0..repeats {
+          exact.append([now + step, now + 2 * step])
+          now += 4 * step
+        }
+      }
+    }
+  }
+
+  script = parse(bear(), text)
+  found = script.gestures.map(gesture => [gesture.beat, gesture.release])
+  for at, ticks in exact + [now] {
+    frame = if at == exact.size { script.length } else { found[at / 2][at % 2] }
+
+    // A time that's halfway goes to the later frame.
+    expect -ticks_per_frame < 2 * (frame * ticks_per_frame - ticks) <= ticks_per_frame
+  }
+}
+
+test "a time that's halfway between frames is rounded up, whatever was added up to reach it" {
+  expect timings("part a 1/beat\narm x\nplay 180bpm a a a\npause 5ms\nplay 60bpm a")[3].1 == 201
+  expect timings("part a 1/beat\narm x\nplay 180bpm a\nplay 90bpm a\nplay 480bpm a*2")[3].1 == 213
+}
+
 test "the count-in is long enough for the slowest limb and its supports" {
   slow =
     bear(more: "limb lift down up out 1900ms back 1s hose 0ms air 1ml\nclash head bowed lift down")
