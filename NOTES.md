@@ -21,7 +21,9 @@ None.
 10. Taking a `disable` line out again brings back the same tape and report as before.
 
 ## Other rules
-- A frame of tape is 10 ms. A stage's times are rounded up to whole frames, and beats to the nearest.
+- A frame of tape is 10 ms. A stage's times are rounded up to whole frames.
+- A script's steps and pauses last exactly as long as they say. Only each resulting time, and the
+  tape's length, is rounded to the nearest frame, or to the later one in a tie.
 - A stroke's air is rounded down, by less than 0.1 ml for each second that it takes.
 - A gesture is on the beat if it lands in its frame or the one before. It's only early if its
   valve was timed for low pressure.

@@ -1,5 +1,6 @@
 // The gestures that a show calls for. A script draws its parts as a drum machine would, with a row
 // for each limb, and then plays them at a tempo.
+import ./exact_time { ExactTime }
 import ./frames
 import ./stage { LimbId, Stage, find_limb }
 import ./syntax { Line }
@@ -25,20 +26,17 @@ data Mark { limb: LimbId, step: Size, hold: Size, line: Int, rank: Rank }
 
 data Part { steps_per_beat: Int, steps: Size = 0, marks: List<Mark> = [] }
 
-// Time is added up in nanoseconds, and each beat is rounded by itself, so that a tempo can't drift.
-const nanos_per_frame = 1_000_000_000 / frames.per_second
-const nanos_per_minute = 60_000_000_000
-const max_nanos = frames.max_show * nanos_per_frame
+const frames_per_minute = 60 * frames.per_second
 
 type Reader {
   parts: Map<Text, Part> = Map(),
   open_part: Text? = none,
-  nanos: Int,
+  now: ExactTime,
   gestures: List<Gesture> = [],
 }
 
 pub fn parse(stage: Stage, text: Str) -> Script {
-  var reader = Reader { nanos: count_in(stage) * nanos_per_frame }
+  var reader = Reader { now: ExactTime.new(count_in(stage)) }
   for line in syntax.lines(text) {
     match line.words[0] {
       "part" => reader.begin_part(line)
@@ -49,7 +47,7 @@ pub fn parse(stage: Stage, text: Str) -> Script {
   }
 
   reader.gestures.sort_by_int(gesture => gesture.beat)
-  Script { length: nearest_frame(reader.nanos), gestures: take reader.gestures }
+  Script { length: reader.now.nearest_frame(), gestures: take reader.gestures }
 }
 
 // The show begins after enough whole seconds for any limb to get to the very first beat.
@@ -62,8 +60,6 @@ fn count_in(stage: Stage) -> Size {
 
   longest.round_up(frames.per_second)
 }
-
-fn nearest_frame(nanos: Int) -> Size { (nanos + nanos_per_frame / 2) / nanos_per_frame }
 
 fn Reader.begin_part(edit self, line: Line) {
   [_, name, steps] = line.words else fail line.mistake("expected a line like: part verse 4/beat")
@@ -114,39 +110,34 @@ fn Reader.play(edit self, line: Line) {
     if part.steps == 0 { fail line.mistake("the part {name} has no rows") }
 
     steps_per_minute = tempo * part.steps_per_beat
-    if steps_per_minute > 60 * frames.per_second {
+    if steps_per_minute > frames_per_minute {
       fail line.mistake("at this tempo, the steps of {name} are shorter than a frame of tape")
     }
 
-    length = i128(repeats) * part.steps * nanos_per_minute / steps_per_minute
-    if length > max_nanos - @nanos { fail too_long(line) }
+    steps = @now.steps(frames_per_minute, steps_per_minute)
+    @now.add(repeats, part.steps * frames_per_minute, steps_per_minute)
+    if @now.is_after(frames.max_show) { fail too_long(line) }
 
     for repeat in 0..repeats {
       for mark in part.marks {
         step = repeat * part.steps + mark.step
         @gestures.push(Gesture {
           limb: mark.limb,
-          beat: frame_of_step(@nanos, step, steps_per_minute),
-          release: frame_of_step(@nanos, step + mark.hold, steps_per_minute),
+          beat: steps.nearest_frame(step),
+          release: steps.nearest_frame(step + mark.hold),
           line: mark.line,
           rank: mark.rank,
         })
       }
     }
-
-    @nanos += Int(length)
   }
-}
-
-fn frame_of_step(start_nanos: Int, step: Int, steps_per_minute: Int) -> Size {
-  nearest_frame(start_nanos + Int(i128(step) * nanos_per_minute / steps_per_minute))
 }
 
 fn Reader.pause(edit self, line: Line) {
   [_, time] = line.words else fail line.mistake("expected a line like: pause 90s")
   @open_part = none
-  @nanos += line.duration(time, 0s, 24h) * nanos_per_frame
-  if @nanos > max_nanos { fail too_long(line) }
+  @now.add(line.exact_duration(time, 0s, 24h).ms(), 1, frames.ms_each)
+  if @now.is_after(frames.max_show) { fail too_long(line) }
 }
 
 fn too_long(line: Line) -> syntax.Mistake { line.mistake("the show would last more than a day") }

@@ -34,6 +34,12 @@ test "a tempo that doesn't fit the frames doesn't drift" {
   expect script.gestures[13_560].beat == 100 + 2 * 60 * 60 * 100
 }
 
+test "a minute at each of a thousand tempos, in two parts, doesn't drift" {
+  firsts = List.filled_by(999, at => "play {at + 2}bpm a\n").join("")
+  rests = List.filled_by(999, at => "play {at + 2}bpm a*{at + 1}\n").join("")
+  expect parse(bear(), "part a 1/beat\narm .\n{firsts}{rests}pause 5ms").length == 101 + 999 * 6000
+}
+
 test "a hundred pauses that don't fit the frames don't drift" {
   text = "part a 4/beat\narm x...\nplay 120bpm a" + "\npause 125ms\nplay 120bpm a".repeat(100)
   expect parse(bear(), text).gestures[100].beat == 6350

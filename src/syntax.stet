@@ -29,11 +29,16 @@ pub fn Line.amount(self, word: Str, unit: Str, low: Int, high: Int) -> Int {
   fail @mistake("expected {low}{unit} to {high}{unit}, but found \"{word}\"")
 }
 
-// Reads a length of time, such as 80ms, 4s or 15m, and rounds it up to whole frames.
+// Reads a length of time, and rounds it up to whole frames.
 pub fn Line.duration(self, word: Str, low: Duration, high: Duration) -> Int {
+  @exact_duration(word, low, high).ms().ceil_div(frames.ms_each)
+}
+
+// Reads a length of time, such as 80ms, 4s or 15m.
+pub fn Line.exact_duration(self, word: Str, low: Duration, high: Duration) -> Duration {
   for (unit, length) in [("ms", 1ms), ("s", 1s), ("m", 1m)] {
     if number_before(word, unit) is some(count) and low <= length * count <= high {
-      return (length * count).ms().ceil_div(frames.ms_each)
+      return length * count
     }
   }
 
