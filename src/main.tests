@@ -852,3 +852,28 @@ test "each beat and the tape's length are rounded to the nearest frame" with sce
     }
   })
 }
+
+test "a gesture is played if the tank has air for it between the accents" with scenarios {
+  stage_text = """
+    air tank 1000ml compressor 200ml/s
+    limb arm up down out 400ms back 400ms hose 0ms air 200ml
+    """
+  with_show(stage_text, "part a 1/beat\narm xxXX\nplay 60bpm a", () => {
+    expect run_command("record stage show") == CommandResult {
+      exit_code: 1,
+      stdout: """
+        0:00:01.00  line 2     arm down  on the beat: opened 400 ms ahead
+        0:00:02.00  line 2     arm down  short of air: the compressor can't keep up
+        0:00:03.00  line 2     arm down  on the beat: opened 400 ms ahead
+        0:00:04.00  line 2     arm down  on the beat: opened 400 ms ahead
+        Gestures: 3 on the beat, 1 short of air
+        Accents: 2 of 2 on the beat
+        Tape: 0:00:05.00 long, in 29 bytes
+        Played: 3 moves from the tape and 0 idle, all at rest by 0:00:05.00
+        Air: the tank was 56% full at its lowest
+        Interlock: 0 moves held back
+
+        """,
+    }
+  })
+}

@@ -41,6 +41,12 @@ sed 's|550ml/s|200ml/s|' "$examples/critters.stage" > tired
 expect_exit 1 "$PROGRAM" record tired "$examples/birthday.show"
 expect_text out 'Accents: 65 of 65 on the beat'
 
+# What the drums leave is enough for the last cymbal, and with a little more, for the gator's bow.
+expect_text out '0:00:31.00  line 34    bear.cymbal struck  on the beat'
+sed 's|550ml/s|240ml/s|' "$examples/critters.stage" > tired
+expect_exit 1 "$PROGRAM" record tired "$examples/birthday.show"
+expect_text out '0:00:32.15  line 36    gator.body leaning  on the beat'
+
 expect_exit 2 "$PROGRAM" record stage missing
 expect_text err 'no such file or folder'
 
