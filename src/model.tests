@@ -1,7 +1,7 @@
 // A slow, plain model of the machinery, with no interlock: every valve does what its bit says. It
 // shows what a tape would do to a real band, and calls none of the program's code.
 import ./stage { Pose, Stage }
-import ./tape { Tape }
+import ./tape { Pulse, Tape }
 import ./trip_log { Trip }
 
 // A piston's position is counted in steps from the start of its latest stroke.
@@ -12,23 +12,31 @@ fn touches(pistons: [Piston], pose: Pose) -> Bool {
   piston.position < piston.stroke or piston.bit == pose.is_out
 }
 
-// Each limb's trips, and the nanoliters that the pistons drew in each frame.
-pub data Run { trips: List<List<Trip>>, draws: List<Int> }
+// Each limb's trips, the nanoliters that the pistons drew in each frame, and what that left.
+pub data Run { trips: List<List<Trip>>, draws: List<Int>, levels: List<Int> }
+
+pub type Fault =
+  | disabled_limb_moved
+  | stroke_cut_short
+  | collision
+  | overdrawn
+  | not_at_rest
+  | ran_low
 
 pub fn play_unguarded(stage: Stage, tape: Tape) -> List<List<Trip>> { run(stage, tape).trips }
 
-// The test fails if limbs collide, if a disabled one moves, if a stroke is cut short, if the tank
-// is overdrawn, or if some limb isn't at rest when the tape ends.
-pub fn run(stage: Stage, tape: Tape) -> Run {
+// Fails with the first fault. `least` is what the tank has to have left after each frame.
+pub fn run(stage: Stage, tape: Tape, least: [Int] = []) -> Run fails Fault {
   full = stage.air.tank * 1_000_000
   var tank = full, pistons = stage.limbs.map(_ => Piston {})
-  var trips = stage.limbs.map(_ => List<Trip>()), draws = List<Int>()
+  var trips = stage.limbs.map(_ => List<Trip>()), draws = List<Int>(), levels = List<Int>()
   for frame in 0..tape.length {
     for id, limb in stage.limbs {
-      bit = tape.tracks[id].any(pulse => pulse.open <= frame < pulse.close)
+      pulse = tape.tracks[id].get(trips[id].size - Int(pistons[id].bit))
+      bit = pulse is some(Pulse { open, close }) and open <= frame < close
       if bit == pistons[id].bit { continue }
-      expect not limb.is_disabled
-      expect pistons[id].position == pistons[id].stroke
+      if limb.is_disabled { fail :disabled_limb_moved }
+      if pistons[id].position != pistons[id].stroke { fail :stroke_cut_short }
       pistons[id] = Piston {
         bit,
         switched_at: frame,
@@ -42,9 +50,9 @@ pub fn run(stage: Stage, tape: Tape) -> Run {
       }
     }
 
-    expect not stage.clashes.any(
-      clash => touches(pistons, clash.first) and touches(pistons, clash.second)
-    )
+    for clash in stage.clashes {
+      if touches(pistons, clash.first) and touches(pistons, clash.second) { fail :collision }
+    }
 
     speed = min(1000, 2000 * tank / full)
     var drawn = 0
@@ -60,11 +68,13 @@ pub fn run(stage: Stage, tape: Tape) -> Run {
       }
     }
 
-    expect drawn <= tank
+    if drawn > tank { fail :overdrawn }
     tank = min(full, tank - drawn + stage.air.compressor * 10_000)
+    if least.get(frame) is some(level) and tank < level { fail :ran_low }
     draws.push(drawn)
+    levels.push(tank)
   }
 
-  expect pistons.all(piston => not piston.bit and piston.position == piston.stroke)
-  Run { trips, draws }
+  if pistons.any(piston => piston.bit or piston.position != piston.stroke) { fail :not_at_rest }
+  Run { trips, draws, levels }
 }

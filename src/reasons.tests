@@ -4,6 +4,7 @@ import ./model { Run }
 import ./schedule { Slot }
 import ./script { Gesture, Rank, Script }
 import ./stage { LimbId, Stage }
+import ./tape { Pulse, Tape }
 
 // A gesture can't do without this limb being away from rest from `open` to `home`, and fully out
 // from `land` to `close`.
@@ -184,4 +185,61 @@ fn would_run_low(stage: Stage, own: [Need], run: Run) -> Bool {
   }
 
   false
+}
+
+// Returns the gestures that are short of air, and could join the tape. Each that still has its
+// place is really played: among the tape's own moves, and with them all timed for working pressure.
+pub fn could_join(stage: Stage, gestures: [Gesture], slots: [Slot], tape: Tape) -> List<Text> {
+  all_needs = needs_of(stage, gestures)
+  kept = turns(gestures).filter(at => slots[at] is :booked(_))
+  retimed = kept.flat_map(at => copy all_needs[at])
+
+  run = model.run(stage, tape)
+  var recorded = List<Need>()
+  for limb, own in run.trips {
+    recorded.append(own.map(trip => {
+      Need { limb, open: trip.open, land: trip.land, close: trip.close, home: trip.home }
+    }))
+  }
+
+  // Where the tape has the tank below half already, the gesture mustn't take it any lower.
+  half = 500_000 * stage.air.tank
+  (no_lower, never_low) = (run.levels.map(level => min(level, half)), run.levels.map(_ => half))
+  var found = List<Text>()
+  for at in 0..gestures.size {
+    if slots[at] is not :refused(:short_of_air) { continue }
+    if kept.any(other => rules_out(stage, all_needs[min(at, other)], all_needs[max(at, other)])) {
+      continue
+    }
+
+    played = (kept + [at]).map(each => gestures[each])
+    if all_land(stage, played, recorded + all_needs[at], no_lower) {
+      found.push("{at} as the tape is")
+    } else if all_land(stage, played, retimed + all_needs[at], never_low) {
+      found.push("{at} retimed")
+    }
+  }
+
+  found
+}
+
+// Whether a tape that meets these needs is safe, lands each gesture, and leaves `least` in the
+// tank.
+fn all_land(stage: Stage, gestures: [Gesture], wanted: [Need], least: [Int]) -> Bool {
+  var tracks = stage.limbs.map(_ => List<Pulse>()), homes = stage.limbs.map(_ => 0)
+  for need in wanted.sorted_by(need => need.open) {
+    // A limb that has no time to go home stays out.
+    if need.open < homes[need.limb] {
+      edit last = tracks[need.limb][tracks[need.limb].size - 1]
+      last.close = max(last.close, need.close)
+    } else {
+      tracks[need.limb].push(Pulse { open: need.open, close: need.close })
+    }
+
+    homes[need.limb] = max(homes[need.limb], need.home)
+  }
+
+  length = max(least.size, homes.max() else 0)
+  run = model.run(stage, Tape { length, tracks }, least) catch _ { return false }
+  gestures.all(gesture => run.trips[gesture.limb].any(trip => gesture.beat - trip.land is 0 | 1))
 }

@@ -118,6 +118,7 @@ test "on any stage, a tape is safe with no interlock, and what's booked lands on
 fn expect_true_refusals(stage: Stage, script: Script) {
   Recording { tape, slots } = record(stage, script)
   reasons.expect_no_air_to_spare(stage, script.gestures, slots, model.run(stage, tape))
+  expect reasons.could_join(stage, script.gestures, slots, tape) == []
   reasons.expect_true_reasons(stage, script.gestures, slots)
   reasons.expect_true_shortages(stage, script, slots)
 }
@@ -199,6 +200,7 @@ fn expect_true_ranked_refusals(stage: Stage, script: Script) {
     Recording { tape, slots } = record(stage, show)
     reasons.expect_true_reasons(stage, show.gestures, slots)
     reasons.expect_no_air_to_spare(stage, show.gestures, slots, model.run(stage, tape))
+    expect reasons.could_join(stage, show.gestures, slots, tape) == []
   }
 }
 
@@ -253,6 +255,14 @@ test "a lower rank gets spare air, though the higher ones were timed for a sag t
     (2_002_243, Style.medley),
     (3_046_859, Style.medley),
   )
+  (stage, script) = ranked_overload(seed, style)
+  expect_true_ranked_refusals(stage, script)
+}
+
+// About one generated overload in 100,000 is like these.
+test "a gesture gets spare air, though no number of rehearsals would settle on it" {
+  try_overload(each(176_530, 186_075))
+  (seed, style) = each((105_692, Style.groove), (151_968, Style.groove), (169_763, Style.medley))
   (stage, script) = ranked_overload(seed, style)
   expect_true_ranked_refusals(stage, script)
 }
