@@ -34,9 +34,9 @@ pub data Recording { tape: Tape, slots: List<Slot> }
 // The limbs wouldn't be home within a day.
 pub data TooLong {}
 
-// A recording in which every gesture that's booked lands on its beat, and the forecast that it was
-// planned by. The same gestures and the same forecast always give it again.
-data Draft { recording: Recording, forecast: Forecast }
+// A recording in which every gesture that's booked lands on its beat, each limb's trips when it's
+// played, and the forecast that it was planned by.
+data Draft { recording: Recording, trips: List<List<Trip>>, forecast: Forecast }
 
 // The gestures that need a disabled limb are set aside, so the rest are settled as if they'd been
 // erased.
@@ -77,12 +77,13 @@ fn why_immobile(stage: Stage, limb: LimbId) -> Refusal? {
 }
 
 fn settle(stage: Stage, script: Script, patience: Int) -> Recording {
+  trips = stage.limbs.map(_ => List<Trip>())
   silence = Recording {
-    tape: player.tape_of(stage.limbs.map(_ => List<Trip>()), script.length),
+    tape: player.tape_of(trips, script.length),
     slots: List.filled(script.gestures.size, :refused(:short_of_air)),
   }
 
-  var draft = Draft { recording: silence, forecast: Forecast.new() }
+  var draft = Draft { recording: silence, trips, forecast: Forecast.new() }
   ranks = Rank.all.filter(rank => script.gestures.any(gesture => gesture.rank == rank))
   for rank in ranks { add_rank(stage, script, rank, patience, edit draft) }
 
@@ -140,7 +141,7 @@ fn corrected(planned_by: Forecast, actual: Forecast, spans: [Span]) -> Forecast 
 }
 
 // Returns a draft with every settled gesture. Wherever one is lost, it retreats to the gestures and
-// the forecast of the last draft, which had them all. At worst it ends up with that draft again.
+// the timings of the last draft, which had them all. At worst it ends up with that draft again.
 fn rehearse(
   stage: Stage,
   script: Script,
@@ -156,9 +157,9 @@ fn rehearse(
     }
   }
 
-  var rehearsals = 0, retreat = Retreat.new(script.length)
+  var rehearsals = 0, retreat = Retreat.new(script.length, last.trips)
   loop {
-    Recording { tape, slots } = plan(stage, script, forecast, edit is_starved)
+    Recording { tape, slots } = plan(stage, script, forecast, retreat, edit is_starved)
     var run = Player.new(stage, tape)
     planned_by = replace(edit forecast, Forecast.new())
     while not run.is_finished() {
@@ -176,14 +177,14 @@ fn rehearse(
     if missed.is_empty() and lost.is_empty() {
       // The tape has what the interlock let through, so it's safe even if the plan wasn't.
       recording = Recording { tape: player.tape_of(run.trips, script.length), slots }
-      return Draft { recording, forecast: planned_by }
+      return Draft { recording, trips: run.trips, forecast: planned_by }
     }
 
     rehearsals += 1
     for at in missed {
       beat = script.gestures[at].beat
       if retreat.covers(beat) {
-        lost.push(beat)  // Its forecast is fixed, so more rehearsals wouldn't help.
+        lost.push(beat)  // Its timing is fixed, so more rehearsals wouldn't help.
       } else if rehearsals % patience == 0 {
         if is_settled[at] { lost.push(beat) } else { is_starved[at] = true }
       }
@@ -191,7 +192,6 @@ fn rehearse(
 
     retreat.widen(lost)
     if retreat.is_empty() { continue }
-    forecast = forecast.patched(last.forecast, frame => retreat.covers(frame))
     for at, gesture in script.gestures {
       if retreat.covers(gesture.beat) { is_starved[at] = last.recording.slots[at] is :refused(_) }
     }
@@ -201,9 +201,15 @@ fn rehearse(
 // A gesture that's been short of air stays out, or the air that it saved would let it back in, and
 // the rehearsals would go round in circles. Whether one is too quick or blocked is decided anew
 // each time, at working pressure, since the gesture that was in its way may have been dropped.
-fn plan(stage: Stage, script: Script, forecast: Forecast, edit is_starved: [Bool]) -> Recording {
+fn plan(
+  stage: Stage,
+  script: Script,
+  forecast: Forecast,
+  retreat: Retreat,
+  edit is_starved: [Bool],
+) -> Recording {
   working_pressure = Forecast.new()
-  var ideal = Schedule.new(stage, working_pressure), real = Schedule.new(stage, forecast)
+  var ideal = Schedule.new(stage, working_pressure), real = Schedule.new(stage, forecast, retreat)
   var slots = List<Slot>()
   for at, gesture in script.gestures {
     if ideal.refusal(gesture) is some(refusal) {

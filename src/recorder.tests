@@ -194,6 +194,20 @@ test "with any air, what lands without the lower ranks lands with them" (seed: u
   }
 }
 
+// The rehearsals only end because of this.
+test "a retreat from the whole show gives the last draft again" (seed: u32, style: Style) {
+  (stage, script) = ranked_overload(seed, style)
+  recording = record(stage, script)
+  trips = model.play_unguarded(stage, recording.tape)
+  var retreat = Retreat.new(script.length, trips)
+  retreat.widen(List.filled_by(script.length + 1, frame => Size(frame)))
+
+  var is_starved = recording.slots.map(slot => slot is :refused(_))
+  again = plan(stage, script, Forecast.new(), retreat, edit is_starved)
+  expect again.tape == recording.tape
+  expect landed(stage, script, again) == landed(stage, script, recording)
+}
+
 fn expect_true_ranked_refusals(stage: Stage, script: Script) {
   for rank in Rank.all {
     show = down_to(rank, script)

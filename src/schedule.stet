@@ -4,6 +4,7 @@
 // Gestures are booked in order of their beats, and a later one never moves an earlier one's
 // landing. One that doesn't fit is refused, since playing it late would make the next late too.
 import ./forecast { Forecast }
+import ./retreat { Retreat }
 import ./script { Gesture }
 import ./stage { LimbId, Stage }
 import ./trip_log { Trip }
@@ -28,17 +29,19 @@ data Change { limb: LimbId, kept: Size, booking: Booking }
 pub type Schedule {
   stage: read Stage,
   forecast: read Forecast,
+  retreat: read Retreat?,      // Its trips keep their timings, whatever the forecast says.
   rivals: List<List<LimbId>>,  // The limbs that can't be out while each limb is.
   bookings: List<List<Booking>>,
   ready_at: List<Size>,        // When each limb would be home from its own latest gesture.
   changes: List<Change> = [],  // Scratch space.
 }
 
-pub fn Schedule.new(stage: Stage, forecast: Forecast) -> Schedule {
+pub fn Schedule.new(stage: Stage, forecast: Forecast, retreat: read Retreat? = none) -> Schedule {
   count = stage.limbs.size
   Schedule {
     stage,
     forecast,
+    retreat,
     rivals: List.filled_by(count, limb => {
       stage.obstacles(limb).filter(pose => pose.is_out).map(pose => pose.limb)
     }),
@@ -78,11 +81,17 @@ pub fn Schedule.book(edit self, gesture: Gesture) -> Slot {
 
 fn Schedule.trip_for(self, limb: LimbId, land: Size, close: Size) -> Trip fails Refusal {
   hardware = @stage.limbs[limb]
-  open = @forecast.latest_start(land, hardware.out) - hardware.hose
+  open = @earlier_trip(limb, land)?.open
+    else (@forecast.latest_start(land, hardware.out) - hardware.hose)
 
   // The count-in leaves enough time at working pressure.
   if open < 0 { fail :short_of_air }
+  if @earlier_trip(limb, close) is some(earlier) { return Trip { ..earlier, open, land } }
   Trip { open, land, close, home: @forecast.arrival(close + hardware.hose, hardware.back) }
+}
+
+fn Schedule.earlier_trip(self, limb: LimbId, frame: Size) -> Trip? {
+  (try @retreat).trip_at(limb, frame)
 }
 
 // Returns a gesture's own trip, and fills `changes` with all that it calls for.
