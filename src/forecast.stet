@@ -9,6 +9,8 @@ pub type Forecast { covered: List<Int> } where covered.size > 0
 
 pub fn Forecast.new() -> Forecast { Forecast { covered: [0] } }
 
+pub const working_pressure = Forecast.new()
+
 pub fn Forecast.add(edit self, speed: Speed) { @covered.push(@covered[@covered.size - 1] + speed) }
 
 fn Forecast.steps_before(self, frame: Int) -> Int {

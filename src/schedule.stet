@@ -29,8 +29,8 @@ data Change { limb: LimbId, kept: Size, booking: Booking }
 pub type Schedule {
   stage: read Stage,
   forecast: read Forecast,
-  retreat: read Retreat?,      // Its trips keep their timings, whatever the forecast says.
-  rivals: List<List<LimbId>>,  // The limbs that can't be out while each limb is.
+  retreat: read Retreat?,  // Its trips keep their timings, whatever the forecast says.
+  pub readonly rivals: List<List<LimbId>>,  // The limbs that can't be out while each limb is.
   bookings: List<List<Booking>>,
   ready_at: List<Size>,        // When each limb would be home from its own latest gesture.
   changes: List<Change> = [],  // Scratch space.
@@ -59,6 +59,10 @@ pub fn Schedule.clear(edit self) {
 // Returns each limb's trips.
 pub fn Schedule.trips(self) -> List<List<Trip>> {
   @bookings.map(own => own.map(booking => booking.trip))
+}
+
+pub fn Schedule.last_trip(self, limb: LimbId) -> Trip {
+  @bookings[limb][@bookings[limb].size - 1].trip
 }
 
 // Returns why `book` would refuse a gesture, if it would.
