@@ -18,18 +18,6 @@ fn Forecast.steps_before(self, frame: Int) -> Int {
   @covered[known] + (frame - known) * full_speed
 }
 
-// Returns a forecast that has `other`'s speed in the frames that are chosen, and else this one's.
-pub fn Forecast.patched(self, other: Forecast, is_chosen: fn(Size) -> Bool) -> Forecast {
-  var patched = Forecast.new()
-  for frame in 0..max(@covered.size, other.covered.size) - 1 {
-    patched.add(if is_chosen(frame) { other.speed_in(frame) } else { @speed_in(frame) })
-  }
-
-  patched
-}
-
-fn Forecast.speed_in(self, frame: Size) -> Speed { @steps_before(frame + 1) - @steps_before(frame) }
-
 // Returns when a piston that starts moving in the frame `start` arrives.
 pub fn Forecast.arrival(self, start: Int, travel: Travel) -> Int {
   goal = @steps_before(start) + travel * full_speed

@@ -1,6 +1,6 @@
 // Looks ahead of a gesture, to those of higher ranks that were kept before its turn came. A
 // Schedule only looks back, which is enough within one rank.
-import ./forecast { Forecast }
+import ./forecast { working_pressure }
 import ./schedule { Schedule, Slot }
 import ./script { Gesture, Rank }
 import ./stage { Stage }
@@ -11,7 +11,6 @@ pub data Conflict { at: Size, victim: Gesture }
 
 // Returns a conflict for each gesture that isn't kept, and is in the way of a later one that is.
 pub fn conflicts(stage: Stage, gestures: [Gesture], is_kept: [Bool]) -> List<Conflict> {
-  working_pressure = Forecast.new()
   var alone = Schedule.new(stage, working_pressure), found = List<Conflict>()
 
   // Each limb's next gesture that's kept, in order. If that one fits, so do those after it.
@@ -36,7 +35,6 @@ pub fn conflicts(stage: Stage, gestures: [Gesture], is_kept: [Bool]) -> List<Con
 // Gives each gesture of this rank that was left out its reason, from those that were kept when its
 // turn came: all of the higher ranks, and the earlier ones of its own.
 pub fn explain(stage: Stage, gestures: [Gesture], rank: Rank, edit slots: [Slot]) {
-  working_pressure = Forecast.new()
   var before = Schedule.new(stage, working_pressure)
   for at, gesture in gestures {
     if slots[at] is :booked(_) {

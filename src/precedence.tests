@@ -36,7 +36,6 @@ test "with enough air, the tape is that of the kept gestures, and each reason is
 test "with enough air, no gesture is left out that would fit with those on the tape" (seed: u32) {
   (stage, show) = ranked_show(seed)
   slots = recorder.record(stage, show).slots
-  working_pressure = Forecast.new()
   for at, slot in slots {
     if slot is :booked(_) { continue }
     var schedule = Schedule.new(stage, working_pressure)

@@ -148,7 +148,17 @@ pub fn expect_true_shortages(stage: Stage, script: Script, slots: [Slot]) {
 pub fn expect_no_air_to_spare(stage: Stage, gestures: [Gesture], slots: [Slot], run: Run) {
   for at, gesture in gestures {
     if slots[at] is :refused(:short_of_air) and not has_lost_its_place(stage, gestures, slots, at) {
-      expect would_run_low(stage, needs(stage, gesture.limb, gesture.beat, gesture.release), run)
+      own = needs(stage, gesture.limb, gesture.beat, gesture.release)
+
+      // The supports of a gesture that it would displace may then go home and come out again.
+      var freed = List<Need>()
+      for other in at + 1..gestures.size {
+        if slots[other] is not :booked(_) { continue }
+        theirs = needs(stage, gestures[other].limb, gestures[other].beat, gestures[other].release)
+        if rules_out(stage, own, theirs) { freed.extend(theirs[1..]) }
+      }
+
+      expect would_run_low(stage, own + freed, run)
     }
   }
 }
@@ -165,13 +175,18 @@ fn has_lost_its_place(stage: Stage, gestures: [Gesture], slots: [Slot], at: Size
 
 // Whether the tank would be below half while a gesture's air is missing from it, which is from when
 // it sets off until the compressor has made that up. A limb that's still on its way home may be
-// late because of a sag just before, so that counts too.
+// late because of a sag just before, or because it waited for one that was, so that counts too.
 fn would_run_low(stage: Stage, own: [Need], run: Run) -> Bool {
   air = own.sum(need => 2_000_000 * stage.limbs[need.limb].air)
   open = own.map(need => need.open).min() else panic("a gesture needs its own limb")
   home = own.map(need => need.home).max() else panic("a gesture needs its own limb")
   returning = run.trips.join([]).filter(trip => trip.close < open < trip.home)
-  since = returning.map(trip => trip.close).min() else open
+  var since = returning.map(trip => trip.close).min() else open
+  while since < open
+      and run.trips.join([]).filter(trip => trip.home == since).min_by(trip => trip.close)
+        is some(trip) {
+    since = trip.close
+  }
 
   full = 1_000_000 * stage.air.tank
   refill = 10_000 * stage.air.compressor
@@ -212,10 +227,10 @@ pub fn could_join(stage: Stage, gestures: [Gesture], slots: [Slot], tape: Tape) 
       continue
     }
 
-    played = (kept + [at]).map(each => gestures[each])
-    if all_land(stage, played, recorded + all_needs[at], no_lower) {
+    (own, others) = (all_needs[at], kept.map(other => gestures[other]))
+    if all_land(stage, own, others, recorded, no_lower) {
       found.push("{at} as the tape is")
-    } else if all_land(stage, played, retimed + all_needs[at], never_low) {
+    } else if all_land(stage, own, others, retimed, never_low) {
       found.push("{at} retimed")
     }
   }
@@ -223,11 +238,11 @@ pub fn could_join(stage: Stage, gestures: [Gesture], slots: [Slot], tape: Tape) 
   found
 }
 
-// Whether a tape that meets these needs is safe, lands each gesture, and leaves `least` in the
-// tank.
-fn all_land(stage: Stage, gestures: [Gesture], wanted: [Need], least: [Int]) -> Bool {
+// Whether a gesture and the others all land, on a tape that meets both their needs. It has to be
+// safe, and leave `least` in the tank.
+fn all_land(stage: Stage, own: [Need], others: [Gesture], theirs: [Need], least: [Int]) -> Bool {
   var tracks = stage.limbs.map(_ => List<Pulse>()), homes = stage.limbs.map(_ => 0)
-  for need in wanted.sorted_by(need => need.open) {
+  for need in (own + theirs).sorted_by(need => need.open) {
     // A limb that has no time to go home stays out.
     if need.open < homes[need.limb] {
       edit last = tracks[need.limb][tracks[need.limb].size - 1]
@@ -241,5 +256,8 @@ fn all_land(stage: Stage, gestures: [Gesture], wanted: [Need], least: [Int]) -> 
 
   length = max(least.size, homes.max() else 0)
   run = model.run(stage, Tape { length, tracks }, least) catch _ { return false }
-  gestures.all(gesture => run.trips[gesture.limb].any(trip => gesture.beat - trip.land is 0 | 1))
+
+  // The gesture needs a stroke of its own, and can't borrow one that was made for support.
+  run.trips[own[0].limb].any(trip => trip.open == own[0].open and trip.land == own[0].land)
+    and others.all(other => run.trips[other.limb].any(trip => other.beat - trip.land is 0 | 1))
 }

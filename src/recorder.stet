@@ -5,28 +5,24 @@
 // last rehearsal really had, until every gesture that's booked lands on its beat.
 //
 // That drops too much of an overload, since each gesture is judged by a rehearsal that still had
-// the others that were dropped with it. So those that the tape has air for are then brought back,
-// and it's rehearsed again.
+// the others that were dropped with it. So each one that the tape has air for is then added to it.
 //
 // All that is done for one rank at a time, from the highest, around the gestures that are settled.
-import ./forecast { Forecast }
+import ./forecast { Forecast, working_pressure }
 import ./frames
 import ./player { Player }
 import ./precedence
 import ./retreat { Retreat }
 import ./schedule { Refusal, Schedule, Slot }
 import ./script { Gesture, Rank, Script }
-import ./spare_air { Span, SpareAir }
 import ./stage { LimbId, Stage }
 import ./tape { Tape }
+import ./top_up { TopUp }
 import ./trip_log { Trip }
 
 // Deep in a shortage, the rehearsals can swing back and forth. The gestures that are still off the
 // beat after this many are given up, so the rehearsals always end.
 const default_patience = 8
-
-// A gesture is brought back at most this often, so that ends too. Once is nearly always enough.
-const max_returns: u8 = 8
 
 // `slots` has an item for each of the script's gestures.
 pub data Recording { tape: Tape, slots: List<Slot> }
@@ -34,9 +30,16 @@ pub data Recording { tape: Tape, slots: List<Slot> }
 // The limbs wouldn't be home within a day.
 pub data TooLong {}
 
-// A recording in which every gesture that's booked lands on its beat, each limb's trips when it's
-// played, and the forecast that it was planned by.
-data Draft { recording: Recording, trips: List<List<Trip>>, forecast: Forecast }
+// A recording in which every gesture that's booked lands on its beat, and each limb's trips when
+// it's played.
+data Draft { recording: Recording, trips: List<List<Trip>> }
+
+// The tape has what the interlock let through, so it's safe even if the plan wasn't.
+fn Draft.new(script: Script, take slots: List<Slot>, take trips: List<List<Trip>>) -> Draft {
+  Draft { recording: Recording { tape: player.tape_of(trips, script.length), slots }, trips }
+}
+
+fn Draft.is_booked(self) -> List<Bool> { @recording.slots.map(slot => slot is :booked(_)) }
 
 // The gestures that need a disabled limb are set aside, so the rest are settled as if they'd been
 // erased.
@@ -77,18 +80,14 @@ fn why_immobile(stage: Stage, limb: LimbId) -> Refusal? {
 }
 
 fn settle(stage: Stage, script: Script, patience: Int) -> Recording {
-  trips = stage.limbs.map(_ => List<Trip>())
-  silence = Recording {
-    tape: player.tape_of(trips, script.length),
-    slots: List.filled(script.gestures.size, :refused(:short_of_air)),
-  }
-
-  var draft = Draft { recording: silence, trips, forecast: Forecast.new() }
+  silence = List.filled(script.gestures.size, Slot.refused(:short_of_air))
+  var draft = Draft.new(script, silence, stage.limbs.map(_ => List<Trip>()))
   ranks = Rank.all.filter(rank => script.gestures.any(gesture => gesture.rank == rank))
   for rank in ranks { add_rank(stage, script, rank, patience, edit draft) }
 
-  // A plan's reasons come from all that's on the tape, which is only right if there's one rank.
-  if ranks.size > 1 {
+  // A plan's reasons come from all that's on the tape, which is only right if there's one rank and
+  // nothing has been added since.
+  if ranks.size > 1 or draft.recording.slots.has(:refused(:short_of_air)) {
     for rank in ranks {
       precedence.explain(stage, script.gestures, rank, edit draft.recording.slots)
     }
@@ -100,44 +99,71 @@ fn settle(stage: Stage, script: Script, patience: Int) -> Recording {
 // Fits the gestures of one rank around those that are in the draft already, which are settled.
 fn add_rank(stage: Stage, script: Script, rank: Rank, patience: Int, edit draft: Draft) {
   gestures = script.gestures
-  is_settled = draft.recording.slots.map(slot => slot is :booked(_))
+  is_settled = draft.is_booked()
   var is_starved =
     List.filled_by(gestures.size, at => not is_settled[at] and gestures[at].rank != rank)
-
-  // A higher rank's gesture can still come back, since a lower one may save air by keeping a
-  // support out. But a gesture is kept out altogether if its turn hasn't come, or it's in a settled
-  // one's way.
-  var returns_left =
-    gestures.map(gesture => if rank.outranks(gesture.rank) { 0 } else { max_returns })
   for conflict in precedence.conflicts(stage, gestures, is_settled) {
-    (is_starved[conflict.at], returns_left[conflict.at]) = (true, 0)
+    is_starved[conflict.at] = true
   }
 
-  var forecast = Forecast.new(), patience_left = patience
+  draft = rehearse(stage, script, patience, is_settled, is_starved, draft)
+  use_spare_air(stage, script, rank, patience, edit draft)
+}
+
+// Returns the gestures that lack air, of those whose turn has come.
+fn short_of_air(script: Script, rank: Rank, draft: Draft) -> List<Size> {
+  var found = List<Size>()
+  for at, slot in draft.recording.slots {
+    if slot is :refused(:short_of_air) and not rank.outranks(script.gestures[at].rank) {
+      found.push(at)
+    }
+  }
+
+  found
+}
+
+// Ends with a draft that no more gestures of this rank, or a higher one, can join.
+fn use_spare_air(stage: Stage, script: Script, rank: Rank, patience: Int, edit draft: Draft) {
+  if short_of_air(script, rank, draft).is_empty() { return }
+  var most_booked = -1
   loop {
-    draft =
-      rehearse(stage, script, patience_left, is_settled, draft, edit forecast, edit is_starved)
-    spans = bring_back(stage, script, draft.recording, edit is_starved, edit returns_left)
-    if spans.is_empty() { return }
+    var top_up = TopUp.new(stage, script, rank, draft.recording.slots, draft.trips)
+    savers = top_up.fill()
+    draft = checked(stage, script, top_up.table.slots(), top_up.table.all_trips())
 
-    // Spare air slows no piston, so the timings that worked can stay. New ones might swing, and
-    // cost a settled gesture its beat.
-    if is_settled.has(true) { forecast = corrected(draft.forecast, forecast, spans) }
+    // The savers call for new timings, so they're rehearsed, for as long as that gains anything.
+    var is_settled = draft.is_booked()
+    booked = is_settled.count(each => each)
+    if savers.is_empty() or booked <= most_booked { return }
+    most_booked = booked
 
-    // With the same patience, a swing would end the same way, and drop the same gestures again.
-    patience_left = max(patience_left - 1, 1)
+    var is_starved = is_settled.map(each => not each)
+    for saver in savers {
+      is_starved[saver.at] = false
+      for other in saver.displaced { is_settled[other] = false }
+    }
+
+    draft = rehearse(stage, script, patience, is_settled, is_starved, draft)
   }
 }
 
-// Returns the forecast that a tape was planned by, with what really happened in these spans.
-fn corrected(planned_by: Forecast, actual: Forecast, spans: [Span]) -> Forecast {
-  var is_chosen = List<Bool>()
-  for Span { open, home } in spans {
-    is_chosen.grow_to(home, false)
-    for frame in max(open, 0)..home { is_chosen[frame] = true }
+// Returns the draft that these trips make, once it's been played to be sure of it.
+fn checked(stage: Stage, script: Script, take slots: List<Slot>, trips: [List<Trip>]) -> Draft {
+  (played, _) = play(stage, player.tape_of(trips, script.length))
+  if not off_beat(script, slots, played).is_empty() { panic("a top-up cost a gesture its beat") }
+  Draft.new(script, slots, played)
+}
+
+// Returns each limb's trips, and the pressure that there was.
+fn play(stage: Stage, tape: Tape) -> (List<List<Trip>>, Forecast) {
+  var run = Player.new(stage, tape), actual = Forecast.new()
+  while not run.is_finished() {
+    if run.frame == frames.max_show { fail TooLong {} }
+    actual.add(run.rig.speed())
+    _ = run.step()
   }
 
-  planned_by.patched(actual, frame => is_chosen.get(frame) == true)
+  (run.trips, actual)
 }
 
 // Returns a draft with every settled gesture. Wherever one is lost, it retreats to the gestures and
@@ -147,9 +173,8 @@ fn rehearse(
   script: Script,
   patience: Int,
   is_settled: [Bool],
+  take is_starved: List<Bool>,
   last: Draft,
-  edit forecast: Forecast,
-  edit is_starved: [Bool],
 ) -> Draft {
   claim if succeeds {
     every at in 0..script.gestures.size {
@@ -157,28 +182,19 @@ fn rehearse(
     }
   }
 
-  var rehearsals = 0, retreat = Retreat.new(script.length, last.trips)
+  var forecast = Forecast.new(), rehearsals = 0, retreat = Retreat.new(script.length, last.trips)
   loop {
     Recording { tape, slots } = plan(stage, script, forecast, retreat, edit is_starved)
-    var run = Player.new(stage, tape)
-    planned_by = replace(edit forecast, Forecast.new())
-    while not run.is_finished() {
-      if run.frame == frames.max_show { fail TooLong {} }
-      forecast.add(run.rig.speed())
-      _ = run.step()
-    }
+    (trips, actual) = play(stage, tape)
+    forecast = actual
 
     var lost = List<Size>()
     for at, gesture in script.gestures {
       if is_settled[at] and slots[at] is :refused(_) { lost.push(gesture.beat) }
     }
 
-    missed = off_beat(script, slots, run.trips)
-    if missed.is_empty() and lost.is_empty() {
-      // The tape has what the interlock let through, so it's safe even if the plan wasn't.
-      recording = Recording { tape: player.tape_of(run.trips, script.length), slots }
-      return Draft { recording, trips: run.trips, forecast: planned_by }
-    }
+    missed = off_beat(script, slots, trips)
+    if missed.is_empty() and lost.is_empty() { return Draft.new(script, slots, trips) }
 
     rehearsals += 1
     for at in missed {
@@ -208,7 +224,6 @@ fn plan(
   retreat: Retreat,
   edit is_starved: [Bool],
 ) -> Recording {
-  working_pressure = Forecast.new()
   var ideal = Schedule.new(stage, working_pressure), real = Schedule.new(stage, forecast, retreat)
   var slots = List<Slot>()
   for at, gesture in script.gestures {
@@ -224,44 +239,6 @@ fn plan(
   }
 
   Recording { tape: player.tape_of(real.trips(), script.length), slots }
-}
-
-// Starves every gesture but those on the tape and those that its spare air covers. One that comes
-// back wins over a later one that's in its way. Returns where each needs a true forecast.
-fn bring_back(
-  stage: Stage,
-  script: Script,
-  recording: Recording,
-  edit is_starved: [Bool],
-  edit returns_left: [u8],
-) -> List<Span> {
-  if not recording.slots.has(:refused(:short_of_air)) { return [] }
-  working_pressure = Forecast.new()
-  var ideal = Schedule.new(stage, working_pressure), spare = SpareAir.new(stage, recording.tape)
-  var spans = List<Span>()
-  for at, gesture in script.gestures {
-    is_on_tape = recording.slots[at] is :booked(_)
-    is_starved[at] = true
-    if ideal.refusal(gesture) is not none {
-      if is_on_tape { spare.refund(gesture) }
-      continue
-    }
-
-    if not is_on_tape {
-      if returns_left[at] == 0 or not spare.spend_on(gesture) { continue }
-
-      // If it didn't stay last time, its neighbors may have been timed for a sag that's gone.
-      margin = 10 * ((1 << Int(max_returns - returns_left[at])) - 1)
-      Span { open, home } = spare.span_of(gesture)
-      spans.push(Span { open: open - margin, home: home + margin })
-      returns_left[at] -= 1
-    }
-
-    is_starved[at] = false
-    _ = ideal.book(gesture)
-  }
-
-  spans
 }
 
 // Returns the positions of the gestures that were booked, and didn't land on their beats.

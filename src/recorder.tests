@@ -74,7 +74,8 @@ test "when patience runs out, only the gestures that are still off the beat are 
   slots = record(stage, show, patience: 1).slots
 
   // Each hit leaves the tank 80 ml lower, so the seventh and the eighth land late at first.
-  expect slots.map(slot => if slot is :booked(_) { "x" } else { "." }).join("") == "xxxxxx..xxx"
+  // Without the seventh, there's air for the eighth.
+  expect slots.map(slot => if slot is :booked(_) { "x" } else { "." }).join("") == "xxxxxx.xxxx"
   reasons.expect_true_shortages(stage, show, slots)
 }
 

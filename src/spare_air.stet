@@ -1,81 +1,127 @@
-// The air that a tape leaves unused, which more gestures could have without slowing any piston.
+// The air that a tape leaves unused, which more strokes could have without changing any piston's
+// speed. It follows the tank a frame at a time, just as the rig does.
 import ./player { Player }
-import ./rig
-import ./script { Gesture }
+import ./rig { Speed, full_speed }
 import ./stage { Stage }
 import ./tape { Tape }
+import ./timetable { Stroke }
 
-// A gesture keeps its limb and its supports busy from `lead` frames before its beat until `trail`
-// frames after its release, at working pressure. They draw at most `air`.
-data Demand { lead: Int = 0, trail: Int = 0, air: Int = 0 }
+// What some changes to a tape would do. A sag is a time when the tank is below half.
+pub type Effect =
+  | harmless
+  | runs_low  // There'd be a new sag, or a deeper one.
+  // It saves air, so the pistons in a sag would arrive sooner than they were timed to.
+  | eases_a_sag
 
-pub data Span { open: Int, home: Int }
+// What the tank may hold at the start of a frame, if no piston is to change speed from then on.
+data Bounds { least: Int = 0, most: Int = 0 }
 
+// A change makes the later levels and the earlier bounds stale, and they're only worked out again
+// as they're needed. So it's quick to try changes in order of time, forward or backward. A level
+// that's in a sag is never stale, since no change is made that would alter it.
 pub type SpareAir {
-  demands: List<Demand>,  // For each limb.
-  spare: List<Int>,       // How much the tank could do without, at the start of each frame.
-  wasted: List<Int>,      // What the compressor had no room for, in all, before each frame.
-
-  // The air that's been spent. What would have been wasted makes it up, from the frame `drawn_by`.
-  owed: Int = 0,
-  drawn_by: Int = 0,
+  stage: read Stage,
+  speeds: List<Speed>,
+  draws: List<Int>,
+  levels: List<Int>,  // What the tank holds at the start of each frame, and at the end.
+  bounds: List<Bounds>,
+  last_fresh_level: Size,
+  first_fresh_bounds: Size,
 }
 
 pub fn SpareAir.new(stage: Stage, tape: Tape) -> SpareAir {
-  working = rig.working_level(stage)
-  var run = Player.new(stage, tape)
-  var spare = List.filled(tape.length + 1, run.rig.tank - working)
-  var wasted = List.filled(tape.length + 1, 0)
-  for frame in 0..tape.length {
-    supply = run.rig.tank + rig.refill_per_frame(stage)
-    drawn = run.step()
-    spare[frame + 1] = max(run.rig.tank - working, 0)
-    wasted[frame + 1] = wasted[frame] + supply - drawn - run.rig.tank
+  from stage
+
+  // A gesture that's added may get home after the tape's present end.
+  length = tape.length + stage.limbs.sum(limb => limb.hose + limb.back)
+  var run = Player.new(stage, tape), speeds = List<Speed>(), draws = List<Int>()
+  var levels: List<Int> = [run.rig.tank]
+  for _ in 0..length {
+    speeds.push(run.rig.speed())
+    draws.push(run.step())
+    levels.push(run.rig.tank)
   }
 
-  // Air that's taken stays missing until it's made up, so a later passage may need it.
-  for frame in reverse 0..tape.length {
-    spare[frame] = min(spare[frame], spare[frame + 1] + wasted[frame + 1] - wasted[frame])
+  least = min(run.rig.tank, rig.working_level(stage))
+  bounds = List.filled(length + 1, Bounds { least, most: rig.capacity(stage) })
+  SpareAir {
+    stage,
+    speeds,
+    draws,
+    levels,
+    bounds,
+    last_fresh_level: length,
+    first_fresh_bounds: length,
   }
-
-  SpareAir { demands: demands_of(stage), spare, wasted }
 }
 
-fn demands_of(stage: Stage) -> List<Demand> {
-  var demands = List.filled(stage.limbs.size, Demand {})
-  supports_first = List.filled_by(demands.size, id => id).sorted_by(id => stage.supports[id].size)
-  for id in supports_first {
-    limb = stage.limbs[id]
-    supports = stage.supports[id]
-    demands[id] = Demand {
-      lead: limb.hose + limb.out + (supports.map(each => demands[each].lead).max() else 0),
-      trail: limb.hose + limb.back + (supports.map(each => demands[each].trail).max() else 0),
-      air: 2 * rig.per_milliliter * ([id] + supports).sum(each => Int(stage.limbs[each].air)),
+// Makes some changes if they're harmless. A stroke with a 1 is added, and one with -1 is removed.
+pub fn SpareAir.try_changes(edit self, changes: Map<Stroke, Int>) -> Effect {
+  from = changes.map((stroke, _) => stroke.start).min() else return :harmless
+  to = changes.map((stroke, _) => stroke.end).max() else return :harmless
+  @refresh(from, to)
+
+  var draws = copy @draws[from..to]
+  for stroke, sign in changes {
+    hardware = @stage.limbs[stroke.limb]
+    var steps_left = hardware.travel(stroke.is_out) * full_speed
+    air_per_step = hardware.air * rig.per_milliliter / steps_left
+    for frame in stroke.start..stroke.end {
+      steps = if sign > 0 { full_speed } else { min(@speeds[frame], steps_left) }
+      draws[frame - from] += sign * steps * air_per_step
+      steps_left -= steps
     }
   }
 
-  demands
+  var level = @levels[from], eases_a_sag = false
+  for frame in from..to {
+    if level < @floor(frame) { return :runs_low }
+    is_changed = level != @levels[frame] or draws[frame - from] != @draws[frame]
+    if @is_in_sag(frame) and is_changed { eases_a_sag = true }
+    level = @level_after(level, draws[frame - from])
+  }
+
+  if level < @bounds[to].least { return :runs_low }
+  if eases_a_sag or level > @bounds[to].most { return :eases_a_sag }
+
+  for at, draw in draws { @draws[from + at] = draw }
+  @last_fresh_level = from
+  @first_fresh_bounds = to
+  :harmless
 }
 
-// The frames in which a gesture draws its air. Once the tape is over, the tank only fills.
-pub fn SpareAir.span_of(self, gesture: Gesture) -> Span {
-  Demand { lead, trail, .. } = @demands[gesture.limb]
-  Span { open: gesture.beat - lead, home: min(gesture.release + trail, @spare.size - 1) }
+fn SpareAir.is_in_sag(self, frame: Size) -> Bool { @speeds[frame] < full_speed }
+
+fn SpareAir.floor(self, frame: Size) -> Int { min(@levels[frame], rig.working_level(@stage)) }
+
+fn SpareAir.level_after(self, level: Int, draw: Int) -> Int {
+  min(level - draw + rig.refill_per_frame(@stage), rig.capacity(@stage))
 }
 
-// Sets aside the air for one more gesture, and returns whether there was enough. Gestures have to
-// come in order of their beats.
-pub fn SpareAir.spend_on(edit self, gesture: Gesture) -> Bool {
-  Span { open, home } = @span_of(gesture)
-  air = @demands[gesture.limb].air
-  made_up = max(@wasted[open] - @wasted[@drawn_by], 0)
-  owed = max(@owed - made_up, 0) + air
-  if @spare[open..=home].any(spare => spare < owed) { return false }
-  (@owed, @drawn_by) = (owed, max(@drawn_by, home))
-  true
-}
+// Brings the level in the frame `from` up to date, and the bounds in the frame `to`.
+fn SpareAir.refresh(edit self, from: Size, to: Size) {
+  while @last_fresh_level < from {
+    frame = @last_fresh_level
+    @levels[frame + 1] = @level_after(@levels[frame], @draws[frame])
+    @last_fresh_level += 1
+  }
 
-// A gesture on the tape has lost its place to one that was added, and won't need its air.
-pub fn SpareAir.refund(edit self, gesture: Gesture) {
-  @owed = max(@owed - @demands[gesture.limb].air, 0)
+  // Air that's taken stays missing, and air that's saved stays over, until the tank is full.
+  full = rig.capacity(@stage)
+  while @first_fresh_bounds > to {
+    next = @bounds[@first_fresh_bounds]
+    @first_fresh_bounds -= 1
+    frame = @first_fresh_bounds
+    loss = @draws[frame] - rig.refill_per_frame(@stage)
+    @bounds[frame] = Bounds {
+      least: max(next.least + loss, @floor(frame)),
+      most: if @is_in_sag(frame) {
+        @levels[frame]
+      } else if next.most >= full {
+        full
+      } else {
+        next.most + loss
+      },
+    }
+  }
 }

@@ -36,6 +36,8 @@ pub fn Timetable.new(
   slots: [Slot],
   played: [List<Trip>],
 ) -> Timetable {
+  from stage, gestures
+
   alone = Schedule.new(stage, forecast.working_pressure)
   var leaners = stage.limbs.map(_ => List<LimbId>())
   for limb, supports in stage.supports {
@@ -62,6 +64,14 @@ pub fn Timetable.new(
 
 // Returns each limb's trips.
 pub fn Timetable.all_trips(self) -> List<List<Trip>> { @trips.map(own => own.values()) }
+
+pub fn Timetable.slots(self) -> List<Slot> {
+  List.filled_by(@gestures.size, at => if @has(at) {
+    Slot.booked(@opening(at))
+  } else {
+    :refused(:short_of_air)
+  })
+}
 
 pub fn Timetable.has(self, at: Size) -> Bool {
   @booked[@gestures[at].limb].get(@gestures[at].beat) == at
