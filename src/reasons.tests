@@ -257,7 +257,9 @@ fn all_land(stage: Stage, own: [Need], others: [Gesture], theirs: [Need], least:
   length = max(least.size, homes.max() else 0)
   run = model.run(stage, Tape { length, tracks }, least) catch _ { return false }
 
-  // The gesture needs a stroke of its own, and can't borrow one that was made for support.
-  run.trips[own[0].limb].any(trip => trip.open == own[0].open and trip.land == own[0].land)
-    and others.all(other => run.trips[other.limb].any(trip => other.beat - trip.land is 0 | 1))
+  // The gesture needs strokes of its own, at working pressure, and can't borrow a support's.
+  Need { limb, open, land, close, home } = own[0]
+  run.trips[limb].any(
+    trip => trip.open == open and trip.land == land and (trip.close > close or trip.home == home)
+  ) and others.all(other => run.trips[other.limb].any(trip => other.beat - trip.land is 0 | 1))
 }

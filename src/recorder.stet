@@ -129,14 +129,18 @@ fn use_spare_air(stage: Stage, script: Script, rank: Rank, patience: Int, edit d
   loop {
     var top_up = TopUp.new(stage, script, rank, draft.recording.slots, draft.trips)
     savers = top_up.fill()
-    draft = checked(stage, script, top_up.table.slots(), top_up.table.all_trips())
 
-    // The savers call for new timings, so they're rehearsed, for as long as that gains anything.
-    var is_settled = draft.is_booked()
-    booked = is_settled.count(each => each)
-    if savers.is_empty() or booked <= most_booked { return }
+    // The savers are rehearsed all at once, with new timings. When that no longer gains anything,
+    // each is tried by itself, which is sure but could be slow.
+    booked = top_up.table.slots().count(slot => slot is :booked(_))
+    has_stalled = savers.is_empty() or booked <= most_booked
+    has_gained = has_stalled and top_up.try_savers(savers)
+    draft = checked(stage, script, top_up.table.slots(), top_up.table.all_trips())
+    if has_gained { continue }
+    if has_stalled { return }
     most_booked = booked
 
+    var is_settled = draft.is_booked()
     var is_starved = is_settled.map(each => not each)
     for saver in savers {
       is_starved[saver.at] = false
@@ -246,7 +250,8 @@ fn off_beat(script: Script, slots: [Slot], trips: [List<Trip>]) -> List<Size> {
   var missed = List<Size>()
   for at, gesture in script.gestures {
     :booked(open) = slots[at] else continue
-    if find_trip(trips[gesture.limb], gesture, open) is some(trip) and is_on_beat(gesture, trip) {
+    if find_trip(trips[gesture.limb], gesture, open) is some(trip)
+        and gesture.is_on_beat(trip.land) {
       continue
     }
 
@@ -260,10 +265,4 @@ fn off_beat(script: Script, slots: [Slot], trips: [List<Trip>]) -> List<Size> {
 pub fn find_trip(trips: [Trip], gesture: Gesture, open: Size) -> Trip? {
   trip = try trips.get(trips.partition_point(trip => trip.open < open))
   if trip.open < gesture.release { trip } else { none }
-}
-
-// While the pressure falls, starting a frame later can mean landing two frames later. So a limb may
-// have to land one frame early.
-pub fn is_on_beat(gesture: Gesture, trip: Trip) -> Bool {
-  gesture.beat - 1 <= trip.land <= gesture.beat
 }

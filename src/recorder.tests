@@ -282,6 +282,18 @@ test "a gesture gets spare air, though no number of rehearsals would settle on i
   expect_true_ranked_refusals(stage, script)
 }
 
+test "a gesture that saves air joins the tape as it is, though new timings would swing" {
+  try_overload(each(7737, 10_991, 37_730))
+  (stage, script) = ranked_overload(each(5230, 10_218, 21_752, 37_166), :groove)
+  expect_true_ranked_refusals(stage, script)
+}
+
+test "a gesture stays out if the one in its place is keeping a support out" {
+  try_overload(4895)
+  (stage, script) = ranked_overload(each(17_664, 28_590, 32_446), :groove)
+  expect_true_ranked_refusals(stage, script)
+}
+
 test "with disabled limbs, each reason is true, and the rest is as if they'd been erased" (
   seed: u32,
 ) {

@@ -28,7 +28,7 @@ pub fn outcome(gesture: Gesture, slot: Slot, trips: [Trip]) -> Outcome {
     :refused(refusal) => :left_out(refusal)
     :booked(open) => {
       trip = recorder.find_trip(trips, gesture, open) else return :missed
-      if recorder.is_on_beat(gesture, trip) { :on_beat(trip) } else { :off_beat(trip) }
+      if gesture.is_on_beat(trip.land) { :on_beat(trip) } else { :off_beat(trip) }
     }
   }
 }

@@ -18,6 +18,10 @@ pub fn Rank.outranks(self, other: Rank) -> Bool { Int(self) < Int(other) }
 pub data Gesture { limb: LimbId, beat: Size, release: Size, line: Int, rank: Rank = :plain }
   where beat <= release
 
+// While the pressure falls, starting a frame later can mean landing two frames later. So a limb may
+// have to land one frame early.
+pub fn Gesture.is_on_beat(self, land: Size) -> Bool { @beat - 1 <= land <= @beat }
+
 // The gestures are in order of their beats, and then of their lines.
 pub data Script { length: Size, gestures: List<Gesture> }
 

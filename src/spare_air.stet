@@ -55,6 +55,8 @@ pub fn SpareAir.new(stage: Stage, tape: Tape) -> SpareAir {
   }
 }
 
+pub fn SpareAir.length(self) -> Size { @draws.size }
+
 // Makes some changes if they're harmless. A stroke with a 1 is added, and one with -1 is removed.
 pub fn SpareAir.try_changes(edit self, changes: Map<Stroke, Int>) -> Effect {
   from = changes.map((stroke, _) => stroke.start).min() else return :harmless
@@ -90,9 +92,17 @@ pub fn SpareAir.try_changes(edit self, changes: Map<Stroke, Int>) -> Effect {
   :harmless
 }
 
+// Whether the rest of the tape would play as it did, if every limb stood still at the start of this
+// frame, with this much in the tank.
+pub fn SpareAir.is_back_in_step(edit self, frame: Size, level: Int) -> Bool {
+  @refresh(0, frame)
+  @draws.get(frame) is none | some(0) and @bounds[frame].least <= level <= @bounds[frame].most
+}
+
 fn SpareAir.is_in_sag(self, frame: Size) -> Bool { @speeds[frame] < full_speed }
 
-fn SpareAir.floor(self, frame: Size) -> Int { min(@levels[frame], rig.working_level(@stage)) }
+// The least that a change may leave in the tank.
+pub fn SpareAir.floor(self, frame: Size) -> Int { min(@levels[frame], rig.working_level(@stage)) }
 
 fn SpareAir.level_after(self, level: Int, draw: Int) -> Int {
   min(level - draw + rig.refill_per_frame(@stage), rig.capacity(@stage))

@@ -82,6 +82,23 @@ pub fn Timetable.opening(self, at: Size) -> Size {
   last_before(@trips[@gestures[at].limb], @gestures[at].beat)
 }
 
+// Returns the first frame from this one on in which a limb's valve switches.
+pub fn Timetable.next_switch(self, limb: LimbId, frame: Size) -> Size? {
+  for (_, trip) in @trips[limb].iter().at_least(last_before(@trips[limb], frame)).pairs() {
+    if trip.open >= frame { return trip.open }
+    if trip.close >= frame { return trip.close }
+  }
+
+  none
+}
+
+// Whether a limb that's on its way out would be on the beat in this frame, if it has one to keep.
+pub fn Timetable.may_land(self, limb: LimbId, frame: Size) -> Bool {
+  open = last_before(@trips[limb], frame)
+  at = @next_gesture(limb, open) else return true
+  @opening(at) != open or @gestures[at].is_on_beat(frame)
+}
+
 // Returns the gestures on the tape that one more couldn't be played with, even at working pressure.
 // Of each limb's earlier ones it only gives the last.
 pub fn Timetable.in_the_way_of(edit self, at: Size) -> List<Size> {
@@ -143,6 +160,16 @@ pub fn Timetable.changes(self) -> Map<Stroke, Int> {
 
   signs.retain((_, sign) => sign != 0)
   signs
+}
+
+// Returns when the valve switches for the first of those strokes, and when the last one ends.
+pub fn Timetable.changed_frames(self) -> (Size, Size) {
+  var from = Int.max_value(), to = 0
+  for stroke, _ in @changes() {
+    (from, to) = (min(from, stroke.start - @stage.limbs[stroke.limb].hose), max(to, stroke.end))
+  }
+
+  (min(from, to), to)
 }
 
 pub fn Timetable.keep(edit self) { @edits.clear() }

@@ -7,12 +7,19 @@ import ./spare_air { SpareAir }
 import ./stage { Stage }
 import ./timetable { Timetable }
 import ./trip_log { Trip }
+import ./trial { Trial }
 
 // A gesture that has the air that it needs, but would ease a sag, as by keeping a support out. That
 // may cost the gestures in the sag their beats.
-pub data Saver { at: Size, displaced: List<Size> }
+pub data Saver { at: Size, displaced: List<Size>, from: Size }
 
-pub type TopUp { pub readonly table: Timetable, gestures: [Gesture], rank: Rank, air: SpareAir }
+pub type TopUp {
+  pub readonly table: Timetable,
+  stage: read Stage,
+  gestures: [Gesture],
+  rank: Rank,
+  air: SpareAir,
+}
 
 // The ranks above `rank` are settled, and those below it have yet to have their turn.
 pub fn TopUp.new(
@@ -26,6 +33,7 @@ pub fn TopUp.new(
 
   TopUp {
     table: Timetable.new(stage, script.gestures, slots, trips),
+    stage,
     gestures: script.gestures,
     rank,
     air: SpareAir.new(stage, player.tape_of(trips, script.length)),
@@ -49,8 +57,8 @@ pub fn TopUp.fill(edit self) -> List<Saver> {
         }
         :runs_low => @table.undo()
         :eases_a_sag => {
+          savers.push(Saver { at, displaced, from: @table.changed_frames().0 })
           @table.undo()
-          savers.push(Saver { at, displaced })
         }
       }
     }
@@ -60,6 +68,39 @@ pub fn TopUp.fill(edit self) -> List<Saver> {
     // A gesture that brings a support out can make room for a whole run of those before it.
     turns.reverse()
   }
+}
+
+// Adds the savers that the tape can take with no new timings, and returns whether there were any.
+// Each is played until the tape is back in step. That alters the sags, so the spare air is stale.
+pub fn TopUp.try_savers(edit self, savers: [Saver]) -> Bool {
+  var trial = Trial.new(@stage), stale_until = 0
+  trial.follow(@table)
+  for saver in savers.sorted_by(saver => saver.from) {
+    while trial.frame < saver.from { _ = trial.step(@table) }
+    _ = @try_adding(saver.at) else continue
+    (from, to) = @table.changed_frames()
+    if from >= trial.frame and @play_on(trial, max(to, stale_until)) is some(end) {
+      @table.keep()
+      trial.follow(@table)
+      stale_until = end
+    } else {
+      @table.undo()
+    }
+  }
+
+  stale_until > 0
+}
+
+// Returns when the tape is back in step, from `earliest` on, unless something goes wrong first.
+fn TopUp.play_on(edit self, take trial: Trial, earliest: Size) -> Size? {
+  trial.follow(@table)
+  while trial.frame < @air.length() {
+    if not trial.step(@table) or trial.rig.tank < @air.floor(trial.frame) { return none }
+    is_still = trial.frame >= earliest and trial.rig.moving.is_empty()
+    if is_still and @air.is_back_in_step(trial.frame, trial.rig.tank) { return trial.frame }
+  }
+
+  none
 }
 
 // Puts a gesture in the timetable, unless it's there already or has lost its place. Returns those
