@@ -195,6 +195,12 @@ test "with any air, what lands without the lower ranks lands with them" (seed: u
   }
 }
 
+test "a gesture that the interlock held back in rehearsal is booked for when it really opens" {
+  (stage, script) = ranked_overload(4538, :groove)
+  show = down_to(:accent, script)
+  expect not landed(stage, show, record(stage, show)).is_empty()
+}
+
 // The rehearsals only end because of this.
 test "a retreat from the whole show gives the last draft again" (seed: u32, style: Style) {
   (stage, script) = ranked_overload(seed, style)
