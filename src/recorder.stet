@@ -35,7 +35,17 @@ pub data TooLong {}
 data Draft { recording: Recording, trips: List<List<Trip>> }
 
 // The tape has what the interlock let through, so it's safe even if the plan wasn't.
-fn Draft.new(script: Script, take slots: List<Slot>, take trips: List<List<Trip>>) -> Draft {
+fn Draft.new(script: Script, planned: [Slot], take trips: List<List<Trip>>) -> Draft {
+  slots = List.filled_by(planned.size, at => {
+    gesture = script.gestures[at]
+    if planned[at] is :booked(open)
+        and find_trip(trips[gesture.limb], gesture, open) is some(trip) {
+      Slot.booked(trip.open)
+    } else {
+      planned[at]
+    }
+  })
+
   Draft { recording: Recording { tape: player.tape_of(trips, script.length), slots }, trips }
 }
 
@@ -152,7 +162,7 @@ fn use_spare_air(stage: Stage, script: Script, rank: Rank, patience: Int, edit d
 }
 
 // Returns the draft that these trips make, once it's been played to be sure of it.
-fn checked(stage: Stage, script: Script, take slots: List<Slot>, trips: [List<Trip>]) -> Draft {
+fn checked(stage: Stage, script: Script, slots: [Slot], trips: [List<Trip>]) -> Draft {
   (played, _) = play(stage, player.tape_of(trips, script.length))
   if not off_beat(script, slots, played).is_empty() { panic("a top-up cost a gesture its beat") }
   Draft.new(script, slots, played)
