@@ -877,3 +877,25 @@ test "a gesture is played if the tank has air for it between the accents" with s
     }
   })
 }
+
+const drum_and_jaw = """
+  air tank 2000ml compressor 200ml/s
+  limb drum up down out 100ms back 100ms hose 0ms air 300ml
+  limb jaw shut open out 40ms back 40ms hose 0ms air 5ml
+
+  """
+
+const jaw_support = """
+  limb neck down up out 300ms back 300ms hose 0ms air 200ml
+  clash jaw open neck down
+  """
+
+test "drum hits that are left out don't silence the singer" with scenarios {
+  (more, bars) = each(("", 1), (jaw_support, 5))
+  show = "part a 1/beat\ndrum xxxxxxxx\njaw xxxxxxxx\nplay 120bpm a*{bars}"
+  with_show(drum_and_jaw + more, show, () => {
+    report = run_command("record stage show").stdout
+    expect report.count("jaw open   on the beat") == 8 * bars
+    expect report.count("drum down  on the beat") >= 3 and report.contains("short of air")
+  })
+}
