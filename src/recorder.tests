@@ -67,6 +67,51 @@ test "a singer who needs little air isn't silenced by drum hits that were left o
     == ".x".repeat(10)
 }
 
+// Returns up to three drums that overload the compressor, and a singer who hardly uses it. She's
+// the limb 0, and may have a support. The drums may have accents.
+fn drums_and_singer(seed: Int) -> (Stage, Script) {
+  var rng = random.new(seed)
+  var text = """
+    air tank {rng.between(2500, 5000)}ml compressor {rng.between(100, 400)}ml/s
+    limb jaw in out out {rng.between(20, 60)}ms back {rng.between(20, 60)}ms hose 0ms air {rng.between(1, 10)}ml
+
+    """
+  var rows: List<Text> = ["jaw xxxxxxxx"]
+  marks = if rng.chance(0.5) { "xxx." } else { "xxX." }
+  for drum in 0..rng.between(1, 3) {
+    times = "out {rng.between(50, 150)}ms back {rng.between(50, 150)}ms hose {rng.below(30)}ms"
+    text += "limb {drum} in out {times} air {rng.between(100, 300)}ml\n"
+    rows.push("{drum} {List.filled_by(8, _ => marks.char_list()[rng.below(4)].text()).join("")}")
+  }
+
+  if rng.chance(0.5) {
+    text += "limb neck in out out 300ms back 300ms hose 0ms air {rng.between(10, 200)}ml\n"
+    text += "clash jaw out neck in\n"
+  }
+
+  rng.shuffle(edit rows)
+  stage = stage.parse(text)
+  order = "play {rng.between(90, 150)}bpm a*{rng.between(1, 6)}"
+  (stage, script.parse(stage, "part a 1/beat\n{rows.join("\n")}\n{order}"))
+}
+
+fn is_silenced(seed: Int) -> Bool {
+  (stage, show) = drums_and_singer(seed)
+  played = landed(stage, show, record(stage, show))
+  erased = Script {
+    ..show,
+    gestures: show.gestures.filter(gesture => gesture.limb == 0 or played.has(gesture)),
+  }
+
+  played != erased.gestures and landed(stage, erased, record(stage, erased)) == erased.gestures
+}
+
+test "a singer keeps every beat, if she would with the drum hits that are left out erased" (
+  seed: u32,
+) {
+  expect not is_silenced(seed)
+}
+
 // Generated scripts seldom use up the usual patience.
 test "when patience runs out, only the gestures that are still off the beat are given up" {
   stage = bear("tank 1000ml compressor 200ml/s")
