@@ -34,11 +34,16 @@ None.
 - With enough air, the tape is the one that the gestures on it would make if they were all plain.
 - Lower ranks give up their air first, however much earlier they come. Within a rank, a gesture may
   be left out because a later one needs its air.
-- A gesture is only called short of air if it would take the finished tape's tank below half. It
-  needn't be impossible to play. A lower rank is still played at low pressure, where that costs no
-  higher one its beat.
+- A gesture is only called short of air if it couldn't join the finished tape without taking the tank
+  below half. That means that the tank would be below half while it moves or while a limb makes way
+  for it, or lower than it was at some later time when it's below half. It needn't be impossible to
+  play. A lower rank is still played at low pressure, where that costs no higher one its beat.
 - The exception is a gesture that lacked air at its turn, and has lost its place since. It's still
   called short of air, even if a lower rank has saved air by keeping a support out.
+- A gesture that saves air, by keeping a support out, can only join if the gestures after it still
+  land on their beats with the higher pressure, as they are or timed anew.
+- Cheap gestures get a second turn, even below half, as README.md says. That comes before the spare
+  air is given out, and before the next rank.
 - A disabled limb's gestures are always called disabled. One whose support is disabled, or its
   support's support, is always blocked by that limb, and of a chain of them the nearest is named.
   The rest are settled as if both kinds had been erased, with the same count-in.

@@ -5,7 +5,8 @@
 // last rehearsal really had, until every gesture that's booked lands on its beat.
 //
 // That drops too much of an overload, since each gesture is judged by a rehearsal that still had
-// the others that were dropped with it. So each one that the tape has air for is then added to it.
+// the others that were dropped with it. So the cheap ones are rehearsed again without the rest, and
+// then each one that the tape has air for is added to it.
 //
 // All that is done for one rank at a time, from the highest, around the gestures that are settled.
 import ./forecast { Forecast, working_pressure }
@@ -23,6 +24,9 @@ import ./trip_log { Trip }
 // Deep in a shortage, the rehearsals can swing back and forth. The gestures that are still off the
 // beat after this many are given up, so the rehearsals always end.
 const default_patience = 8
+
+// A gesture is cheap if another limb that ran short takes this many times as much air for a stroke.
+const cheap_ratio = 20
 
 // `slots` has an item for each of the script's gestures.
 pub data Recording { tape: Tape, slots: List<Slot> }
@@ -109,32 +113,50 @@ fn settle(stage: Stage, script: Script, patience: Int) -> Recording {
 // Fits the gestures of one rank around those that are in the draft already, which are settled.
 fn add_rank(stage: Stage, script: Script, rank: Rank, patience: Int, edit draft: Draft) {
   gestures = script.gestures
-  is_settled = draft.is_booked()
-  var is_starved =
-    List.filled_by(gestures.size, at => not is_settled[at] and gestures[at].rank != rank)
-  for conflict in precedence.conflicts(stage, gestures, is_settled) {
-    is_starved[conflict.at] = true
+  var is_wanted = gestures.map(gesture => gesture.rank == rank)
+  while is_wanted.has(true) {
+    is_settled = draft.is_booked()
+    var is_starved = List.filled_by(gestures.size, at => not is_settled[at] and not is_wanted[at])
+    for conflict in precedence.conflicts(stage, gestures, is_settled) {
+      is_starved[conflict.at] = true
+    }
+
+    draft = rehearse(stage, script, patience, is_settled, is_starved, draft)
+    if not lacks_air(script, rank, draft) { return }
+    precedence.explain(stage, gestures, rank, edit draft.recording.slots)
+    keep_cheap(stage, gestures, draft.recording.slots, edit is_wanted)
   }
 
-  draft = rehearse(stage, script, patience, is_settled, is_starved, draft)
   use_spare_air(stage, script, rank, patience, edit draft)
 }
 
-// Returns the gestures that lack air, of those whose turn has come.
-fn short_of_air(script: Script, rank: Rank, draft: Draft) -> List<Size> {
-  var found = List<Size>()
+// Narrows the gestures that were wanted to the cheap ones among those that are short of air.
+fn keep_cheap(stage: Stage, gestures: [Gesture], slots: [Slot], edit is_wanted: [Bool]) {
+  var most_air = 0
+  for at, gesture in gestures {
+    if slots[at] is not :refused(:short_of_air) { is_wanted[at] = false }
+    if is_wanted[at] { most_air = max(most_air, stage.limbs[gesture.limb].air) }
+  }
+
+  for at, gesture in gestures {
+    if cheap_ratio * stage.limbs[gesture.limb].air > most_air { is_wanted[at] = false }
+  }
+}
+
+// Whether any gesture whose turn has come is short of air.
+fn lacks_air(script: Script, rank: Rank, draft: Draft) -> Bool {
   for at, slot in draft.recording.slots {
     if slot is :refused(:short_of_air) and not rank.outranks(script.gestures[at].rank) {
-      found.push(at)
+      return true
     }
   }
 
-  found
+  false
 }
 
 // Ends with a draft that no more gestures of this rank, or a higher one, can join.
 fn use_spare_air(stage: Stage, script: Script, rank: Rank, patience: Int, edit draft: Draft) {
-  if short_of_air(script, rank, draft).is_empty() { return }
+  if not lacks_air(script, rank, draft) { return }
   var most_booked = -1
   loop {
     var top_up = TopUp.new(stage, script, rank, draft.recording.slots, draft.trips)

@@ -68,12 +68,12 @@ test "a singer who needs little air isn't silenced by drum hits that were left o
 }
 
 // Returns up to three drums that overload the compressor, and a singer who hardly uses it. She's
-// the limb 0, and may have a support. The drums may have accents.
+// the limb 0, and may have a support that has no time to go home. The drums may have accents.
 fn drums_and_singer(seed: Int) -> (Stage, Script) {
   var rng = random.new(seed)
   var text = """
     air tank {rng.between(2500, 5000)}ml compressor {rng.between(100, 400)}ml/s
-    limb jaw in out out {rng.between(20, 60)}ms back {rng.between(20, 60)}ms hose 0ms air {rng.between(1, 10)}ml
+    limb jaw in out out {rng.between(20, 60)}ms back {rng.between(20, 60)}ms hose 0ms air {rng.between(1, 5)}ml
 
     """
   var rows: List<Text> = ["jaw xxxxxxxx"]
@@ -91,7 +91,7 @@ fn drums_and_singer(seed: Int) -> (Stage, Script) {
 
   rng.shuffle(edit rows)
   stage = stage.parse(text)
-  order = "play {rng.between(90, 150)}bpm a*{rng.between(1, 6)}"
+  order = "play {rng.between(100, 150)}bpm a*{rng.between(1, 6)}"
   (stage, script.parse(stage, "part a 1/beat\n{rows.join("\n")}\n{order}"))
 }
 
@@ -104,6 +104,18 @@ fn is_silenced(seed: Int) -> Bool {
   }
 
   played != erased.gestures and landed(stage, erased, record(stage, erased)) == erased.gestures
+}
+
+test "a gesture is cheap if it takes at most a twentieth of the air" {
+  air = each(15, 16)
+  stage = stage.parse("""
+    air tank 2000ml compressor 200ml/s
+    limb drum up down out 100ms back 100ms hose 0ms air 300ml
+    limb jaw shut open out 40ms back 40ms hose 0ms air {air}ml
+    """)
+  show = script.parse(stage, "part a 1/beat\ndrum x\njaw x\nplay 120bpm a*8")
+  sung = landed(stage, show, record(stage, show)).count(gesture => gesture.limb == 1)
+  expect (sung == 8) == (air == 15)
 }
 
 test "a singer keeps every beat, if she would with the drum hits that are left out erased" (
