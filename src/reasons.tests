@@ -150,12 +150,13 @@ pub fn expect_no_air_to_spare(stage: Stage, gestures: [Gesture], slots: [Slot], 
     if slots[at] is :refused(:short_of_air) and not has_lost_its_place(stage, gestures, slots, at) {
       own = needs(stage, gesture.limb, gesture.beat, gesture.release)
 
-      // The supports of a gesture that it would displace may then go home and come out again.
+      // A support that's held out by a gesture that it would displace may have to come out again.
       var freed = List<Need>()
       for other in at + 1..gestures.size {
         if slots[other] is not :booked(_) { continue }
         theirs = needs(stage, gestures[other].limb, gestures[other].beat, gestures[other].release)
-        if rules_out(stage, own, theirs) { freed.extend(theirs[1..]) }
+        if not rules_out(stage, own, theirs) { continue }
+        freed.extend(theirs.filter(need => stage.supports.any(each => each.has(need.limb))))
       }
 
       expect would_run_low(stage, own + freed, run)

@@ -352,7 +352,7 @@ test "a gesture that saves air joins the tape as it is, though new timings would
 }
 
 test "a gesture stays out if the one in its place is keeping a support out" {
-  try_overload(4895)
+  try_overload(each(4895, 82_761))
   (stage, script) = ranked_overload(each(17_664, 28_590, 32_446), :groove)
   expect_true_ranked_refusals(stage, script)
 }
