@@ -59,9 +59,38 @@ pub fn SpareAir.length(self) -> Size { @draws.size }
 
 // Makes some changes if they're harmless. A stroke with a 1 is added, and one with -1 is removed.
 pub fn SpareAir.try_changes(edit self, changes: Map<Stroke, Int>) -> Effect {
-  from = changes.map((stroke, _) => stroke.start).min() else return :harmless
-  to = changes.map((stroke, _) => stroke.end).max() else return :harmless
+  effect = @effect_of(changes)
+  if effect is :harmless and not changes.is_empty() {
+    (from, draws) = @draws_with(changes)
+    for at, draw in draws { @draws[from + at] = draw }
+    (@last_fresh_level, @first_fresh_bounds) = (from, from + draws.size)
+  }
+
+  effect
+}
+
+pub fn SpareAir.effect_of(edit self, changes: Map<Stroke, Int>) -> Effect {
+  if changes.is_empty() { return :harmless }
+  (from, draws) = @draws_with(changes)
+  to = from + draws.size
   @refresh(from, to)
+
+  var level = @levels[from], eases_a_sag = false
+  for frame in from..to {
+    if level < @floor(frame) { return :runs_low }
+    is_changed = level != @levels[frame] or draws[frame - from] != @draws[frame]
+    if @is_in_sag(frame) and is_changed { eases_a_sag = true }
+    level = @level_after(level, draws[frame - from])
+  }
+
+  if level < @bounds[to].least { return :runs_low }
+  if eases_a_sag or level > @bounds[to].most { :eases_a_sag } else { :harmless }
+}
+
+// Returns the first frame that some changes touch, and the new draws from there to the last.
+fn SpareAir.draws_with(self, changes: Map<Stroke, Int>) -> (Size, List<Int>) {
+  var from = @draws.size, to = 0
+  for stroke, _ in changes { (from, to) = (min(from, stroke.start), max(to, stroke.end)) }
 
   var draws = copy @draws[from..to]
   for stroke, sign in changes {
@@ -75,21 +104,7 @@ pub fn SpareAir.try_changes(edit self, changes: Map<Stroke, Int>) -> Effect {
     }
   }
 
-  var level = @levels[from], eases_a_sag = false
-  for frame in from..to {
-    if level < @floor(frame) { return :runs_low }
-    is_changed = level != @levels[frame] or draws[frame - from] != @draws[frame]
-    if @is_in_sag(frame) and is_changed { eases_a_sag = true }
-    level = @level_after(level, draws[frame - from])
-  }
-
-  if level < @bounds[to].least { return :runs_low }
-  if eases_a_sag or level > @bounds[to].most { return :eases_a_sag }
-
-  for at, draw in draws { @draws[from + at] = draw }
-  @last_fresh_level = from
-  @first_fresh_bounds = to
-  :harmless
+  (from, draws)
 }
 
 // Whether the rest of the tape would play as it did, if every limb stood still at the start of this

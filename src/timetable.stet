@@ -150,10 +150,7 @@ pub fn Timetable.changes(self) -> Map<Stroke, Int> {
   var signs = Map<Stroke, Int>()
   for change in @edits {
     :trip(limb, trip) = change.entry else continue
-    hose = @stage.limbs[limb].hose
-    out = Stroke { limb, is_out: true, start: trip.open + hose, end: trip.land }
-    back = Stroke { limb, is_out: false, start: trip.close + hose, end: trip.home }
-    for stroke in [out, back] {
+    for stroke in @strokes_of(limb, trip) {
       signs.get_or_insert(stroke, 0) += if change.is_added { 1 } else { -1 }
     }
   }
@@ -162,7 +159,26 @@ pub fn Timetable.changes(self) -> Map<Stroke, Int> {
   signs
 }
 
-// Returns when the valve switches for the first of those strokes, and when the last one ends.
+// Returns the changes that a gesture would make to an empty tape.
+pub fn Timetable.strokes_alone(edit self, at: Size) -> Map<Stroke, Int> {
+  var signs = Map<Stroke, Int>()
+  for (limb, trip) in @trips_for(@gestures[at]) {
+    for stroke in @strokes_of(limb, trip) { signs[stroke] = 1 }
+  }
+
+  signs
+}
+
+fn Timetable.strokes_of(self, limb: LimbId, trip: Trip) -> [Stroke; 2] {
+  hose = @stage.limbs[limb].hose
+  [
+    Stroke { limb, is_out: true, start: trip.open + hose, end: trip.land },
+    Stroke { limb, is_out: false, start: trip.close + hose, end: trip.home },
+  ]
+}
+
+// Returns when the valve switches for the first stroke that has changed, and when the last one
+// ends.
 pub fn Timetable.changed_frames(self) -> (Size, Size) {
   var from = Int.max_value(), to = 0
   for stroke, _ in @changes() {

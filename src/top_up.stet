@@ -104,11 +104,16 @@ fn TopUp.play_on(edit self, take trial: Trial, earliest: Size) -> Size? {
 }
 
 // Puts a gesture in the timetable, unless it's there already or has lost its place. Returns those
-// that it displaces, since it wins over a later one that isn't settled.
+// that it displaces. It wins over a later one that isn't settled, but not by taking that one's air,
+// or a whole overload would be shuffled a step earlier at a time.
 fn TopUp.try_adding(edit self, at: Size) -> List<Size>? {
   if @table.has(at) { return none }
   in_the_way = @table.in_the_way_of(at)
   if in_the_way.any(other => other < at or @gestures[other].rank != @rank) { return none }
+  if not in_the_way.is_empty() and @air.effect_of(@table.strokes_alone(at)) is :runs_low {
+    return none
+  }
+
   for other in in_the_way { @table.remove(other) }
   @table.add(at)
   in_the_way
