@@ -18,7 +18,8 @@ import ./schedule { Refusal, Schedule, Slot }
 import ./script { Gesture, Rank, Script }
 import ./stage { LimbId, Stage }
 import ./tape { Tape }
-import ./top_up { TopUp }
+import ./timetable { Timetable }
+import ./top_up { Saver, TopUp }
 import ./trip_log { Trip }
 
 // Deep in a shortage, the rehearsals can swing back and forth. The gestures that are still off the
@@ -157,35 +158,46 @@ fn lacks_air(script: Script, rank: Rank, draft: Draft) -> Bool {
 // Ends with a draft that no more gestures of this rank, or a higher one, can join.
 fn use_spare_air(stage: Stage, script: Script, rank: Rank, patience: Int, edit draft: Draft) {
   if not lacks_air(script, rank, draft) { return }
-  var most_booked = -1
+  var worth_rehearsing = 0
   loop {
     var top_up = TopUp.new(stage, script, rank, draft.recording.slots, draft.trips)
     savers = top_up.fill()
 
-    // The savers are rehearsed all at once, with new timings. When that no longer gains anything,
-    // each is tried by itself, which is sure but could be slow.
+    // The savers are rehearsed all at once, with new timings, for as long as the tape grows by a
+    // thousandth each time. The rest are tried one at a time, and each may leave air for others.
     booked = top_up.table.slots().count(slot => slot is :booked(_))
-    has_stalled = savers.is_empty() or booked <= most_booked
-    has_gained = has_stalled and top_up.try_savers(savers)
-    draft = checked(stage, script, top_up.table.slots(), top_up.table.all_trips())
-    if has_gained { continue }
-    if has_stalled { return }
-    most_booked = booked
-
-    var is_settled = draft.is_booked()
-    var is_starved = is_settled.map(each => not each)
-    for saver in savers {
-      is_starved[saver.at] = false
-      for other in saver.displaced { is_settled[other] = false }
+    if booked >= worth_rehearsing and not savers.is_empty() {
+      worth_rehearsing = booked + booked / 1000 + 1
+      draft = rehearse_savers(stage, script, patience, savers, checked(stage, script, top_up.table))
+    } else {
+      has_gained = top_up.try_savers(savers)
+      draft = checked(stage, script, top_up.table)
+      if not has_gained { return }
     }
-
-    draft = rehearse(stage, script, patience, is_settled, is_starved, draft)
   }
 }
 
-// Returns the draft that these trips make, once it's been played to be sure of it.
-fn checked(stage: Stage, script: Script, slots: [Slot], trips: [List<Trip>]) -> Draft {
-  (played, _) = play(stage, player.tape_of(trips, script.length))
+fn rehearse_savers(
+  stage: Stage,
+  script: Script,
+  patience: Int,
+  savers: [Saver],
+  last: Draft,
+) -> Draft {
+  var is_settled = last.is_booked()
+  var is_starved = is_settled.map(each => not each)
+  for saver in savers {
+    is_starved[saver.at] = false
+    for other in saver.displaced { is_settled[other] = false }
+  }
+
+  rehearse(stage, script, patience, is_settled, is_starved, last)
+}
+
+// Returns the draft that a timetable makes, once it's been played to be sure of it.
+fn checked(stage: Stage, script: Script, table: Timetable) -> Draft {
+  slots = table.slots()
+  (played, _) = play(stage, player.tape_of(table.all_trips(), script.length))
   if not off_beat(script, slots, played).is_empty() { panic("a top-up cost a gesture its beat") }
   Draft.new(script, slots, played)
 }

@@ -351,6 +351,11 @@ test "a gesture that saves air joins the tape as it is, though new timings would
   expect_true_ranked_refusals(stage, script)
 }
 
+test "a gesture joins if it lifts a sag altogether, though the others then need new timings" {
+  (stage, script) = ranked_overload(each(3620, 6626, 40_552, 148_720), :groove)
+  expect_true_ranked_refusals(stage, script)
+}
+
 test "a gesture stays out if the one in its place is keeping a support out" {
   try_overload(each(4895, 82_761))
   (stage, script) = ranked_overload(each(17_664, 28_590, 32_446), :groove)

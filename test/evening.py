@@ -89,6 +89,20 @@ totals = band("record", STAGE, "chorus.show", "--problems").stdout.splitlines()[
 counts = re.fullmatch(r"Gestures: (\d+) on the beat, (\d+) short of air", totals)
 assert counts and int(counts[2]) < int(counts[1]) / 10, totals
 
+# For five hours, the drum asks six times what the compressor can give, and the singer never stops.
+with open("duo.stage", "w") as file:
+    file.write("""air tank 2000ml compressor 200ml/s
+        limb drum up down out 100ms back 100ms hose 0ms air 300ml
+        limb jaw shut open out 40ms back 40ms hose 0ms air 5ml
+        limb neck down up out 300ms back 300ms hose 0ms air 200ml
+        clash jaw open neck down""")
+with open("duo.show", "w") as file:
+    file.write("part a 1/beat\ndrum x\njaw x\nplay 120bpm a*35998")
+start = time.monotonic()
+problems = band("record", "duo.stage", "duo.show", "--problems").stdout
+assert time.monotonic() - start < 30, "an evening should be recorded in seconds"
+assert "jaw" not in problems and 30_000 < problems.count("drum down  short of air") < 31_000
+
 # Noise can't be compressed, so its tape is reported as too big.
 with open("noise.show", "w") as file:
     notes = ("x" + "-" * rng.randrange(8) + "." * rng.randrange(10, 18) for _ in range(80_000))
