@@ -41,6 +41,11 @@ data Draft { recording: Recording, trips: List<List<Trip>> }
 
 // The tape has what the interlock let through, so it's safe even if the plan wasn't.
 fn Draft.new(script: Script, planned: [Slot], take trips: List<List<Trip>>) -> Draft {
+  claim result.recording.slots.size == planned.size
+  claim every at, slot in planned {
+    if slot is :booked(_) { result.recording.slots[at] is :booked(_) }
+  }
+
   slots = List.filled_by(planned.size, at => {
     gesture = script.gestures[at]
     if planned[at] is :booked(open)
@@ -238,6 +243,12 @@ fn rehearse(
 
     var lost = List<Size>()
     for at, gesture in script.gestures {
+      invariant if lost.is_empty() {
+        every other in 0..at {
+          if is_settled.get(other) == true { slots.get(other) is some(:booked(_)) }
+        }
+      }
+
       if is_settled[at] and slots[at] is :refused(_) { lost.push(gesture.beat) }
     }
 
