@@ -19,6 +19,10 @@ None.
    disabled limb to move never fits.
 9. A disabled limb never moves, whatever the script or the tape says.
 10. Taking a `disable` line out again brings back the same tape and report as before.
+11. No gesture is short of air that could join the finished tape without taking the tank below half,
+    apart from the one exception below.
+12. Every beat is within half a frame of the script's exact time, however many pauses come first.
+13. No more moves are held back than the tape has.
 
 ## Other rules
 - A frame of tape is 10 ms. A stage's times are rounded up to whole frames.
@@ -34,12 +38,12 @@ None.
 - With enough air, the tape is the one that the gestures on it would make if they were all plain.
 - Lower ranks give up their air first, however much earlier they come. Within a rank, a gesture may
   be left out because a later one needs its air.
-- A gesture is only called short of air if it couldn't join the finished tape without taking the tank
-  below half. That means that the tank would be below half while it moves or while a limb makes way
-  for it, or lower than it was at some later time when it's below half. It needn't be impossible to
-  play. A lower rank is still played at low pressure, where that costs no higher one its beat.
-- The exception is a gesture that lacked air at its turn, and has lost its place since. It's still
-  called short of air, even if a lower rank has saved air by keeping a support out.
+- A gesture would take the tank below half if, with it, the tank would be below half while it moves
+  or while a limb makes way for it, or any lower in a later time that it spends below half. So one
+  that's short of air needn't be impossible to play. A lower rank is still played at low pressure,
+  where that costs no higher one its beat.
+- The exception to rule 11 is a gesture that lacked air at its turn, and has lost its place since.
+  It's still called short of air, even if a lower rank has saved air by keeping a support out.
 - A gesture that saves air, by keeping a support out, can only join if the gestures after it still
   land on their beats with the higher pressure, as they are or timed anew.
 - Cheap gestures get a second turn, even below half, as README.md says. That comes before the spare

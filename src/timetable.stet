@@ -65,6 +65,7 @@ pub fn Timetable.new(
 // Returns each limb's trips.
 pub fn Timetable.all_trips(self) -> List<List<Trip>> { @trips.map(own => own.values()) }
 
+// Whatever isn't on the tape is called short of air, until `precedence.explain` gives its reason.
 pub fn Timetable.slots(self) -> List<Slot> {
   List.filled_by(@gestures.size, at => if @has(at) {
     Slot.booked(@opening(at))
@@ -124,8 +125,9 @@ pub fn Timetable.add(edit self, at: Size) {
   gesture = @gestures[at]
   moves = @trips_for(gesture)
 
-  // Their trips can still be, if they were timed for lower pressure. Its rivals have to be at rest
-  // throughout, its own limb when it sets off, and any limb before that one's next gesture does.
+  // A trip that was timed for lower pressure may still have to make room. The rivals have to be at
+  // rest throughout, and the gesture's own limb when it sets off. A limb that has a gesture of its
+  // own to come has to get home first.
   for (limb, trip) in moves {
     for rival in copy @alone.rivals[limb] { @clear(rival, trip.open, trip.home) }
     if limb == gesture.limb { @clear(limb, trip.open, trip.open) }
@@ -144,8 +146,7 @@ pub fn Timetable.remove(edit self, at: Size) {
   for (limb, trip) in @trips_for(@gestures[at]) { @retime(limb, trip.land, trip.close) }
 }
 
-// Returns each stroke that's been added since the last `keep` with a 1, and each that's gone
-// with -1.
+// Returns the strokes that have changed since the last `keep`, with 1 if added and -1 if removed.
 pub fn Timetable.changes(self) -> Map<Stroke, Int> {
   var signs = Map<Stroke, Int>()
   for change in @edits {

@@ -1,5 +1,5 @@
 // Adds each gesture that was left out to a finished tape, if it can join without taking the tank
-// below half. Nothing is estimated, and no piston changes speed, so no rehearsal can lose it again.
+// below half. Nothing is estimated, so one that's added faces no rehearsal that could lose it.
 import ./player
 import ./schedule { Slot }
 import ./script { Gesture, Rank, Script }
