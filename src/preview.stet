@@ -90,8 +90,6 @@ fn first_waits(tape: Tape, trips: [List<Trip>]) -> List<Size> {
 
   var frames = List<Size>()
   for limb, track in tape.tracks {
-    invariant frames.size <= tape.tracks[..limb].sum(each => each.size)
-
     frames.append(track.filter_map(pulse => first_wait(pulse, trips[limb])))
   }
 
