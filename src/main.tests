@@ -628,6 +628,17 @@ test "a limb whose support is disabled is blocked, and is in nobody's way" with 
   })
 }
 
+test "a stage with a disabled support is accepted, and its leaner stays still" with scenarios {
+  show = "part a 1/beat\nwolf.guitar x...\nplay 60bpm a"
+  with_show(duo + "\ndisable wolf.head", show, () => {
+    result = run_command("record stage show")
+    expect result.exit_code == 1 and result.stdout.contains("Played: 0 moves")
+    expect result.stdout.starts_with(
+      "0:00:01.00  line 2     wolf.guitar high    blocked: wolf.head is in the way\n"
+    )
+  })
+}
+
 test "disabling the slowest limb doesn't shorten the count-in" with scenarios {
   slow = bear.replace("out 300ms", "out 2500ms") + "\ndisable head"
   with_show(slow, "part a 1/beat\narm x\nplay 60bpm a", () => {
