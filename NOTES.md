@@ -17,73 +17,67 @@ None.
    on the stage that it's recorded for, with any air.
 8. With enough air, no gesture is left out that would fit with those on the tape. One that needs a
    disabled limb to move never fits.
-9. A disabled limb never moves, whatever the script or the tape says.
-10. Taking a `disable` line out again brings back the same tape and report as before.
-11. No gesture is short of air that could join the finished tape without taking the tank below half,
-    apart from the one exception below.
-12. Every beat is within half a frame of the script's exact time, however many pauses come first.
-13. No more moves are held back than the tape has.
+9. A disabled limb never moves, whatever the script or the tape says. Taking its `disable` line out
+   again brings back the same tape and report as before.
+10. No gesture is short of air that could join the finished tape without taking the tank below half.
+    The one exception is a gesture that lacked air at its turn, and has lost its place since. That's
+    still called short of air, even if a lower rank has saved air by keeping a support out.
+11. Every beat is within half a frame of the script's exact time, however many pauses come first.
+    Steps and pauses last exactly as long as they say. Only each resulting time, and the tape's
+    length, is rounded to the nearest frame, or to the later one in a tie.
+12. No more moves are held back than the tape has.
 
 ## Other rules
-- A frame of tape is 10 ms. A stage's times are rounded up to whole frames.
-- A script's steps and pauses last exactly as long as they say. Only each resulting time, and the
-  tape's length, is rounded to the nearest frame, or to the later one in a tie.
-- A stroke's air is rounded down, by less than 0.1 ml for each second that it takes.
+
+### Time
+- A frame of tape is 10 ms. A stage's times are rounded up to whole frames, and a stroke's air is
+  rounded down, by less than 0.1 ml for each second that it takes.
 - A gesture is on the beat if it lands in its frame or the one before. It's only early if its
   valve was timed for low pressure.
-- A tape begins with a count-in of whole seconds, enough for any limb to make the first beat. All
-  times, including `--stop-at`, are counted from the start of the tape.
+- A tape begins with a count-in of whole seconds, enough for any limb, even a disabled one, to make
+  the first beat. All times, including `--stop-at`, are counted from the start of the tape.
+
+### Recording
 - When two gestures don't both fit, the higher rank wins, then the earlier beat, and then the earlier
   line. The other is left out whole, and is in nobody's way. It's never played late or shortened.
-- With enough air, the tape is the one that the gestures on it would make if they were all plain.
-- Lower ranks give up their air first, however much earlier they come. Within a rank, a gesture may
-  be left out because a later one needs its air.
+- Unless a support is disabled, a gesture is only called too quick or blocked because of an earlier
+  one that's on the tape, of its own rank or a higher one, and only if it wouldn't fit at working
+  pressure. If it's both, it's called too quick. If it's neither, it gave way if it would cost a
+  later one of a higher rank its beat at working pressure, and the first of those is named. Any
+  other that's left out is short of air, which may be because a later one of its own rank needs it.
 - A gesture would take the tank below half if, with it, the tank would be below half while it moves
   or while a limb makes way for it, or any lower in a later time that it spends below half. So one
   that's short of air needn't be impossible to play. A lower rank is still played at low pressure,
   where that costs no higher one its beat.
-- The exception to rule 11 is a gesture that lacked air at its turn, and has lost its place since.
-  It's still called short of air, even if a lower rank has saved air by keeping a support out.
 - A gesture that saves air, by keeping a support out, can only join if the gestures after it still
   land on their beats with the higher pressure, as they are or timed anew.
-- Cheap gestures get a second turn, even below half, as README.md says. That comes before the spare
-  air is given out, and before the next rank.
-- A disabled limb's gestures are always called disabled. One whose support is disabled, or its
-  support's support, is always blocked by that limb, and of a chain of them the nearest is named.
-  The rest are settled as if both kinds had been erased, with the same count-in.
-- A stage with a disabled support is accepted. On a tape that was made earlier, the interlock holds
-  back the moves of the limbs that lean on it, and they're counted.
-- A tape plays as though it had no moves for a disabled limb, and for just as long. The other limbs
-  blink and glance as if that limb had no `idle` line.
-- With `--worn`, the first stage's `disable` lines decide what's recorded, and the worn one's decide
-  what moves.
 - A support stays out between gestures if it has no time to go home, and its own gesture may be held
   longer than the script says. It's never brought out early for its own gesture, so a gesture and
   its support's can't land on the same beat.
-- Unless a support is disabled, a gesture is only called too quick or blocked because of an earlier
-  one that's on the tape, of its own rank or a higher one, and only if it wouldn't fit at working
-  pressure. If it's both, it's called too quick. If it's neither, it gave way if it would cost a
-  later one of a higher rank its beat at working pressure, and the first of those is named.
-- An ornament that's left off the tape doesn't make the exit code 1. One that's on the tape and
-  isn't on the beat does.
-- Blinks and glances stay off the tape. The player adds them.
-- During `--watch`, a signal that would end or suspend the program stops the show, even Ctrl-Z, apart
-  from those that README.md lists. So does a picture that can't be written, or that isn't taken
-  within 2 s, and the summary then goes to standard error. Without `--watch` nothing moves in real
-  time, so a signal just ends the command.
-- A watched show keeps to the clock, and so does its stop. A slow terminal gets fewer pictures.
+- A disabled limb's gestures are always called disabled. One whose support is disabled, or its
+  support's support, is always blocked by the nearest such limb, and the rest are settled as if it
+  had been erased too. A tape lasts just as long without a disabled limb's moves, and the others
+  blink and glance as if that limb had no `idle` line. With `--worn`, the first stage's `disable`
+  lines decide what's recorded, and the worn one's decide what moves.
+
+### Playing
+- A tape plays on any stage that has the same limb names in the same order. If that stage is slower,
+  each valve follows its bit as soon as it's safe, and a pulse that's over by then is missed.
+- A move is one pulse, out and back. It's held back once if its opening, its closing or both had to
+  wait, or if it was missed, as it also is when its valve is still open from the move before or its
+  support is disabled. After a stop, only waits that began before it count.
 - A stroke is never reversed halfway, even by a stop.
 - An idle gesture comes at half to one and a half times its interval, or later if there's no room or
   no spare air. It keeps half a second away from its own limb's scripted moves, but the rest of the
   figure may be playing. One that needs a support only happens while the tape has that out.
-- A tape plays on any stage that has the same limb names in the same order. If that stage is slower,
-  each valve follows its bit as soon as it's safe, and a pulse that's over by then is missed.
-- A move is one pulse, out and back. It's held back once if its opening, its closing or both had to
-  wait, or if it was missed, as it also is when its valve is still open from the move before. After
-  a stop, only waits that began before it count.
+- A watched show keeps to the clock, and so does its stop. A slow terminal gets fewer pictures. If
+  a picture can't be written, or isn't taken within 2 s, the show stops, and the summary goes to
+  standard error. Even Ctrl-Z stops a watched show. Without `--watch` nothing moves in real time, so
+  a signal just ends the command.
+
+### Input
 - A stage is refused if two rest poses clash, if its clashes leave a limb no way to move, if its tank
   can't hold two strokes of every limb, or if its compressor can't fill the tank in an hour.
-  Disabling a limb changes none of that.
 - A show lasts at most a day. Travel times, hose delays and idle holds are at most 10 s, amounts of
   air at most 1,000 liters, tempos at most 1,000 bpm, and a step is no shorter than a frame.
 - A line of a stage or a script ends with LF, CR LF or CR.
