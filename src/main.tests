@@ -5,15 +5,33 @@ import server/scenarios {
   CommandResult, check_all_or_nothing, read_file, read_file_bytes, run_command, start_command,
   write_file,
 }
+import ./samples
 
-const bear = """
-  air tank 2000ml compressor 500ml/s
-  limb arm up down out 100ms back 200ms hose 30ms air 100ml
-  limb head level bowed out 300ms back 300ms hose 0ms air 100ml
-  limb hat on tipped out 100ms back 100ms hose 0ms air 100ml
-  clash arm down head bowed
-  clash hat tipped head level
+fn with_show(stage_text: Str, show: Str, scene: fn()) {
+  scenarios.run(main, autostart: false, files: [("stage", stage_text), ("show", show)], scene)
+}
+
+const bear = samples.bear_text("tank 2000ml compressor 500ml/s")
+
+const drum_kit = """
+  air tank 6000ml compressor 550ml/s
+  limb bear.kick up down out 60ms back 80ms hose 10ms air 20ml
+  limb bear.cymbal raised struck out 110ms back 130ms hose 20ms air 35ml
+  limb bear.head level bowed out 300ms back 350ms hose 30ms air 60ml
+  clash bear.head bowed bear.cymbal struck
+
   """
+
+const guitarist = """
+  limb wolf.guitar low high out 400ms back 450ms hose 30ms air 120ml
+  limb wolf.head level back out 250ms back 280ms hose 40ms air 50ml
+  clash wolf.guitar high wolf.head level
+
+  """
+
+const duo = drum_kit + guitarist
+
+const drummer = drum_kit + "limb bear.lids open shut out 50ms back 60ms hose 30ms air 2ml\n"
 
 const bow = """
   part bow 1/beat
@@ -29,22 +47,13 @@ const rush = """
   play 60bpm rush
   """
 
-fn with_band(scene: fn()) {
-  scenarios.run(
-    main,
-    autostart: false,
-    files: [("bear", bear), ("bow", bow), ("rush", rush)],
-    scene,
-  )
-}
-
 fn refused(message: Str) -> CommandResult {
   CommandResult { exit_code: 2, stderr: "band: {message}\n" }
 }
 
 test "record reports each gesture's timing" with scenarios {
-  with_band(() => {
-    expect run_command("record bear bow") == CommandResult {
+  with_show(bear, bow, () => {
+    expect run_command("record stage show") == CommandResult {
       stdout: """
         0:00:01.00  line 2     arm down    on the beat: opened 130 ms ahead
         0:00:02.00  line 2     arm down    on the beat: opened 130 ms ahead
@@ -61,8 +70,8 @@ test "record reports each gesture's timing" with scenarios {
 }
 
 test "gestures that were left out are reported, and the exit code is 1" with scenarios {
-  with_band(() => {
-    expect run_command("record bear rush --problems") == CommandResult {
+  with_show(bear, rush, () => {
+    expect run_command("record stage show --problems") == CommandResult {
       exit_code: 1,
       stdout: """
         0:00:01.25  line 2     arm down    too quick: its cylinder needs 110 ms more
@@ -79,9 +88,9 @@ test "gestures that were left out are reported, and the exit code is 1" with sce
 }
 
 test "on a worn stage, the report shows what lands late" with scenarios {
-  with_band(() => {
+  with_show(bear, bow, () => {
     write_file("slow", bear.replace("out 300ms", "out 400ms"))
-    result = run_command("record bear bow --worn slow --problems")
+    result = run_command("record stage show --worn slow --problems")
     expect result.exit_code == 1
       and result.stdout.lines()[..2] == [
         "0:00:04.00  line 3     hat tipped  off the beat: opened 0 ms ahead, landed 100 ms late",
@@ -89,16 +98,15 @@ test "on a worn stage, the report shows what lands late" with scenarios {
       ]
 
     write_file("wolf", bear.replace("hat", "ear"))
-    expect run_command("record bear bow --worn wolf -o tape")
+    expect run_command("record stage show --worn wolf -o tape")
       == refused("wolf: the tape was made for a stage with other limbs")
     expect read_file("tape") is none
   })
 }
 
 test "an ornament that's left out is listed, but the exit code is 0" with scenarios {
-  with_band(() => {
-    write_file("show", "part a 4/beat\narm X o . .\nplay 60bpm a")
-    result = run_command("record bear show --problems")
+  with_show(bear, "part a 4/beat\narm X o . .\nplay 60bpm a", () => {
+    result = run_command("record stage show --problems")
     expect result.exit_code == 0
       and result.stdout.lines()[..4] == [
         "0:00:01.25  line 2     arm down    too quick: its cylinder needs 110 ms more",
@@ -110,10 +118,9 @@ test "an ornament that's left out is listed, but the exit code is 0" with scenar
 }
 
 test "on a worn stage, a late ornament isn't counted, and the exit code is 1" with scenarios {
-  with_band(() => {
-    write_file("show", "part a 1/beat\narm o- .\nhead .. X\nplay 60bpm a")
+  with_show(bear, "part a 1/beat\narm o- .\nhead .. X\nplay 60bpm a", () => {
     write_file("slow", bear.replace("out 100ms back 200ms", "out 120ms back 200ms"))
-    result = run_command("record bear show --worn slow --problems")
+    result = run_command("record stage show --worn slow --problems")
     expect result.exit_code == 1 and result.stdout.contains("Interlock: 0 moves held back")
     expect result.stdout.lines()[1..4] == [
       "Gestures: 1 off the beat, 1 on the beat",
@@ -124,29 +131,29 @@ test "on a worn stage, a late ornament isn't counted, and the exit code is 1" wi
 }
 
 test "a mistake in a file is refused, with its place" with scenarios {
-  with_band(() => {
+  with_show(bear, bow, () => {
     write_file("empty", "")
-    expect run_command("record x bow") == refused("x: no such file or folder")
-    expect run_command("record empty bow") == refused("empty: there's no air line")
-    expect run_command("record bear bear") == refused("bear:1: expected part, play or pause")
-    expect run_command("record bear empty").exit_code == 0
-    expect run_command("record bear").exit_code == 2
+    expect run_command("record x show") == refused("x: no such file or folder")
+    expect run_command("record empty show") == refused("empty: there's no air line")
+    expect run_command("record stage stage") == refused("stage:1: expected part, play or pause")
+    expect run_command("record stage empty").exit_code == 0
+    expect run_command("record stage").exit_code == 2
   })
 }
 
 test "a saved tape plays as it did when it was recorded" with scenarios {
-  with_band(() => {
-    recorded = run_command("record bear bow -o tape")
-    played = run_command("play bear tape")
+  with_show(bear, bow, () => {
+    recorded = run_command("record stage show -o tape")
+    played = run_command("play stage tape")
     expect played.exit_code == 0 and played.stdout.starts_with("Played: 4 moves")
     expect recorded.stdout.ends_with(played.stdout)
   })
 }
 
 test "bits prints the tape, in which the head bows before the hat tips" with scenarios {
-  with_band(() => {
-    _ = run_command("record bear bow -o tape")
-    expect run_command("bits bear tape") == CommandResult {
+  with_show(bear, bow, () => {
+    _ = run_command("record stage show -o tape")
+    expect run_command("bits stage tape") == CommandResult {
       stdout: """
         # arm head hat
         0:00:00.87  100
@@ -164,9 +171,9 @@ test "bits prints the tape, in which the head bows before the hat tips" with sce
 }
 
 test "a stop sends the hat home before the head that supports it" with scenarios {
-  with_band(() => {
-    _ = run_command("record bear bow -o tape")
-    expect run_command("play bear tape --stop-at 3.95s") == CommandResult {
+  with_show(bear, bow, () => {
+    _ = run_command("record stage show -o tape")
+    expect run_command("play stage tape --stop-at 3.95s") == CommandResult {
       stdout: """
         Stopped at 0:00:03.95
           0:00:04.00 to 0:00:04.10  hat on
@@ -178,17 +185,17 @@ test "a stop sends the hat home before the head that supports it" with scenarios
         """,
     }
 
-    expect run_command("play bear tape --stop-at 1h") == run_command("play bear tape")
-    expect run_command("play bear tape --stop-at -1s").exit_code == 2
+    expect run_command("play stage tape --stop-at 1h") == run_command("play stage tape")
+    expect run_command("play stage tape --stop-at -1s").exit_code == 2
   })
 }
 
 test "watching takes as long as the show, and ends with the same summary" with scenarios {
-  with_band(() => {
-    _ = run_command("record bear bow -o tape")
-    summary = run_command("play bear tape").stdout
+  with_show(bear, bow, () => {
+    _ = run_command("record stage show -o tape")
+    summary = run_command("play stage tape").stdout
     start = Clock.monotonic()
-    watched = run_command("play bear tape --watch")
+    watched = run_command("play stage tape --watch")
     expect 8s <= Clock.monotonic() - start < 8.5s
     expect watched.stdout.contains("██████ head\n██████ hat") and watched.stdout.ends_with(summary)
   })
@@ -203,9 +210,9 @@ fn lists_safe_stop(output: Str) -> Bool {
 
 test "a signal sends the limbs home in a safe order before the program ends" with scenarios {
   signal: unix.SignalKind = each(:int, :term, :hup, :quit, :tstp, :usr1, :alrm)
-  with_band(() => {
-    _ = run_command("record bear bow -o tape")
-    process = start_command("play bear tape --watch", has_terminal: true)
+  with_show(bear, bow, () => {
+    _ = run_command("record stage show -o tape")
+    process = start_command("play stage tape --watch", has_terminal: true)
     _ = tasks.sleep(5s)
     process.signal(signal)
 
@@ -218,9 +225,9 @@ test "a signal sends the limbs home in a safe order before the program ends" wit
 }
 
 test "a flood of signals doesn't hurry the limbs home" with scenarios {
-  with_band(() => {
-    _ = run_command("record bear bow -o tape")
-    process = start_command("play bear tape --watch", has_terminal: true)
+  with_show(bear, bow, () => {
+    _ = run_command("record stage show -o tape")
+    process = start_command("play stage tape --watch", has_terminal: true)
     _ = tasks.sleep(5s)
 
     // The hat and the head take 400 ms to get home.
@@ -235,9 +242,9 @@ test "a flood of signals doesn't hurry the limbs home" with scenarios {
 }
 
 test "resizing the terminal doesn't stop the show" with scenarios {
-  with_band(() => {
-    _ = run_command("record bear bow -o tape")
-    process = start_command("play bear tape --watch", has_terminal: true)
+  with_show(bear, bow, () => {
+    _ = run_command("record stage show -o tape")
+    process = start_command("play stage tape --watch", has_terminal: true)
     _ = tasks.sleep(5s)
     process.resize(100, 30)
     expect process.wait_for_exit(4s) == 0 and not process.terminal_output().contains("Stopped")
@@ -245,9 +252,9 @@ test "resizing the terminal doesn't stop the show" with scenarios {
 }
 
 test "a closed output sends the limbs home, and the stop is listed as an error" with scenarios {
-  with_band(() => {
-    _ = run_command("record bear bow -o tape")
-    process = start_command("play bear tape --watch")
+  with_show(bear, bow, () => {
+    _ = run_command("record stage show -o tape")
+    process = start_command("play stage tape --watch")
     _ = tasks.sleep(5s)
     process.close_output()
     expect process.wait_for_exit(1s) == 3 and lists_safe_stop(process.stderr())
@@ -255,18 +262,18 @@ test "a closed output sends the limbs home, and the stop is listed as an error" 
 }
 
 test "idle gestures are played, but change neither the tape nor the timings" with scenarios {
-  with_band(() => {
-    write_file("lively", bear + "\nidle arm every 1s hold 0s")
-    plain = run_command("record bear bow -o plain").stdout.lines()[..5].join("\n")
-    lively = run_command("record lively bow -o tape").stdout
+  with_show(bear, bow, () => {
+    write_file("lively", bear + "idle arm every 1s hold 0s")
+    plain = run_command("record stage show -o plain").stdout.lines()[..5].join("\n")
+    lively = run_command("record lively show -o tape").stdout
     expect lively.starts_with(plain) and not lively.contains(" 0 idle")
     expect read_file_bytes("tape") == read_file_bytes("plain")
   })
 }
 
 test "the interlock protects a stage that has changed since its tape was made" with scenarios {
-  with_band(() => {
-    _ = run_command("record bear bow -o tape")
+  with_show(bear, bow, () => {
+    _ = run_command("record stage show -o tape")
     write_file("slow", bear.replace("out 300ms", "out 400ms"))
     played = run_command("play slow tape")
     expect played.exit_code == 1 and played.stdout.contains("Interlock: 1 move held back")
@@ -274,52 +281,38 @@ test "the interlock protects a stage that has changed since its tape was made" w
 }
 
 test "a file that isn't this stage's tape is refused" with scenarios {
-  with_band(() => {
-    _ = run_command("record bear bow -o tape")
+  with_show(bear, bow, () => {
+    _ = run_command("record stage show -o tape")
     write_file("wolf", bear.replace("hat", "ear"))
     expect run_command("play wolf tape")
       == refused("tape: the tape was made for a stage with other limbs")
-    expect run_command("play bear bow") == refused("bow: this isn't a show tape")
+    expect run_command("play stage show") == refused("show: this isn't a show tape")
   })
 }
 
 test "a tape is never saved over an input" with scenarios {
-  with_band(() => {
-    expect run_command("record bear bow -o ./bow")
-      == refused("./bow: the tape would overwrite an input")
-    expect read_file("bow") == bow
-    expect run_command("record bear bow -o no/tape").exit_code == 3
+  with_show(bear, bow, () => {
+    expect run_command("record stage show -o ./show")
+      == refused("./show: the tape would overwrite an input")
+    expect read_file("show") == bow
+    expect run_command("record stage show -o no/tape").exit_code == 3
   })
 }
 
 test "whatever fails, the saved tape is the old one or the new one" with scenarios {
-  with_band(() => {
-    _ = run_command("record bear rush -o tape")
-    check_all_or_nothing("record bear bow -o tape", reads: ["play bear tape"])
+  with_show(bear, bow, () => {
+    write_file("rush", rush)
+    _ = run_command("record stage rush -o tape")
+    check_all_or_nothing("record stage show -o tape", reads: ["play stage tape"])
   })
 }
 
 test "a reader that goes away ends the tool with 141" with scenarios {
-  with_band(() => {
-    process = start_command("record bear bow")
+  with_show(bear, bow, () => {
+    process = start_command("record stage show")
     process.close_output()
     expect process.wait_for_exit(1m) == 141
   })
-}
-
-const duo = """
-  air tank 6000ml compressor 550ml/s
-  limb bear.kick up down out 60ms back 80ms hose 10ms air 20ml
-  limb bear.cymbal raised struck out 110ms back 130ms hose 20ms air 35ml
-  limb bear.head level bowed out 300ms back 350ms hose 30ms air 60ml
-  limb wolf.guitar low high out 400ms back 450ms hose 30ms air 120ml
-  limb wolf.head level back out 250ms back 280ms hose 40ms air 50ml
-  clash bear.head bowed bear.cymbal struck
-  clash wolf.guitar high wolf.head level
-  """
-
-fn with_show(stage_text: Str, show: Str, scene: fn()) {
-  scenarios.run(main, autostart: false, files: [("stage", stage_text), ("show", show)], scene)
 }
 
 test "a pickup gives way to the accent after it" with scenarios {
@@ -522,16 +515,6 @@ test "an ornament gives up its air to the gestures after it" with scenarios {
   })
 }
 
-const drummer = """
-  air tank 6000ml compressor 550ml/s
-  limb bear.kick up down out 60ms back 80ms hose 10ms air 20ml
-  limb bear.cymbal raised struck out 110ms back 130ms hose 20ms air 35ml
-  limb bear.head level bowed out 300ms back 350ms hose 30ms air 60ml
-  limb bear.lids open shut out 50ms back 60ms hose 30ms air 2ml
-  clash bear.head bowed bear.cymbal struck
-
-  """
-
 const no_cymbal = drummer + "disable bear.cymbal\n"
 
 test "a disabled limb's gestures are reported, and left off the tape" with scenarios {
@@ -617,7 +600,7 @@ test "an unknown limb can't be disabled" with scenarios {
 }
 
 test "a limb whose support is disabled is blocked, and is in nobody's way" with scenarios {
-  with_show(bear + "\ndisable head", "part a 4/beat\nhat X---\narm .x..\nplay 60bpm a", () => {
+  with_show(bear + "disable head", "part a 4/beat\nhat X---\narm .x..\nplay 60bpm a", () => {
     result = run_command("record stage show")
     expect result.exit_code == 1
     expect result.stdout.lines()[..3] == [
@@ -630,7 +613,7 @@ test "a limb whose support is disabled is blocked, and is in nobody's way" with 
 
 test "a stage with a disabled support is accepted, and its leaner stays still" with scenarios {
   show = "part a 1/beat\nwolf.guitar x...\nplay 60bpm a"
-  with_show(duo + "\ndisable wolf.head", show, () => {
+  with_show(duo + "disable wolf.head", show, () => {
     result = run_command("record stage show")
     expect result.exit_code == 1 and result.stdout.contains("Played: 0 moves")
     expect result.stdout.starts_with(
@@ -640,7 +623,7 @@ test "a stage with a disabled support is accepted, and its leaner stays still" w
 }
 
 test "disabling the slowest limb doesn't shorten the count-in" with scenarios {
-  slow = bear.replace("out 300ms", "out 2500ms") + "\ndisable head"
+  slow = bear.replace("out 300ms", "out 2500ms") + "disable head"
   with_show(slow, "part a 1/beat\narm x\nplay 60bpm a", () => {
     expect run_command("record stage show").stdout.starts_with("0:00:03.00  line 2     arm down")
   })
@@ -649,7 +632,7 @@ test "disabling the slowest limb doesn't shorten the count-in" with scenarios {
 test "taking a disable line out brings back the same tape and report" with scenarios {
   with_show(bear, bow, () => {
     before = (run_command("record stage show -o tape"), read_file_bytes("tape"))
-    write_file("stage", bear + "\ndisable {each("arm", "head", "hat")}")
+    write_file("stage", bear + "disable {each("arm", "head", "hat")}")
     expect run_command("record stage show -o tape").exit_code == 1
     expect read_file_bytes("tape") != before.1
 
@@ -748,9 +731,9 @@ test "an earlier tape plays without a disabled limb's moves, but still has them"
 }
 
 test "on an earlier tape, a limb whose support is disabled is held back" with scenarios {
-  with_band(() => {
-    write_file("broken", bear + "\ndisable head")
-    recorded = run_command("record bear bow -o tape --worn broken --problems")
+  with_show(bear, bow, () => {
+    write_file("broken", bear + "disable head")
+    recorded = run_command("record stage show -o tape --worn broken --problems")
     expect recorded.stdout.starts_with(
       "0:00:04.00  line 3     hat tipped  missed: it couldn't set off in time\n"
     )
@@ -889,13 +872,6 @@ test "a gesture is played if the tank has air for it between the accents" with s
   })
 }
 
-const drum_and_jaw = """
-  air tank 2000ml compressor 200ml/s
-  limb drum up down out 100ms back 100ms hose 0ms air 300ml
-  limb jaw shut open out 40ms back 40ms hose 0ms air 5ml
-
-  """
-
 const jaw_support = """
   limb neck down up out 300ms back 300ms hose 0ms air 200ml
   clash jaw open neck down
@@ -904,7 +880,7 @@ const jaw_support = """
 test "drum hits that are left out don't silence the singer" with scenarios {
   (more, bars) = each(("", 1), (jaw_support, 5))
   show = "part a 1/beat\ndrum xxxxxxxx\njaw xxxxxxxx\nplay 120bpm a*{bars}"
-  with_show(drum_and_jaw + more, show, () => {
+  with_show(samples.drum_and_jaw_text() + more, show, () => {
     report = run_command("record stage show").stdout
     expect report.count("jaw open   on the beat") == 8 * bars
     expect report.count("drum down  on the beat") >= 3 and report.contains("short of air")

@@ -108,11 +108,7 @@ fn is_silenced(seed: Int) -> Bool {
 
 test "a gesture is cheap if it takes at most a twentieth of the air" {
   air = each(15, 16)
-  stage = stage.parse("""
-    air tank 2000ml compressor 200ml/s
-    limb drum up down out 100ms back 100ms hose 0ms air 300ml
-    limb jaw shut open out 40ms back 40ms hose 0ms air {air}ml
-    """)
+  stage = stage.parse(samples.drum_and_jaw_text(jaw_ml: air))
   show = script.parse(stage, "part a 1/beat\ndrum x\njaw x\nplay 120bpm a*8")
   sung = landed(stage, show, record(stage, show)).count(gesture => gesture.limb == 1)
   expect (sung == 8) == (air == 15)

@@ -11,17 +11,29 @@ pub const hat = 2
 pub const plenty = "tank 10000ml compressor 2000ml/s"
 pub const endless = "tank 1000000ml compressor 1000000ml/s"
 
+pub fn bear(air: Str = plenty, more: Str = "") -> Stage { stage.parse(bear_text(air) + more) }
+
 // The head can't bow while the arm is down, and the hat only tips while the head is bowed.
-pub fn bear(air: Str = plenty, more: Str = "") -> Stage {
-  stage.parse("""
+pub fn bear_text(air: Str) -> Text {
+  """
     air {air}
     limb arm up down out 100ms back 200ms hose 30ms air 100ml
     limb head level bowed out 300ms back 300ms hose 0ms air 100ml
     limb hat on tipped out 100ms back 100ms hose 0ms air 100ml
     clash arm down head bowed
     clash hat tipped head level
-    {more}
-    """)
+
+    """
+}
+
+// The drum takes far more air than the compressor can give at any brisk tempo.
+pub fn drum_and_jaw_text(jaw_ml: Int = 5) -> Text {
+  """
+    air tank 2000ml compressor 200ml/s
+    limb drum up down out 100ms back 100ms hose 0ms air 300ml
+    limb jaw shut open out 40ms back 40ms hose 0ms air {jaw_ml}ml
+
+    """
 }
 
 // Returns a stage of up to six limbs, named by number, with habits and both kinds of clash.
