@@ -51,6 +51,24 @@ const guitarist = """
 
 pub const duo = drum_kit + guitarist
 
+pub const blinking_wolf = """
+  air tank 6000ml compressor 550ml/s
+  {guitarist}
+  limb wolf.lids open shut out 50ms back 60ms hose 40ms air 2ml
+  idle wolf.lids every 5s hold 60ms
+  """
+
+pub const solo = "part solo 1/beat\nwolf.guitar x--.\nplay 60bpm solo\npause 60s"
+
+// The head takes twenty times the ear's air, and has to be bowed for the ear to go down.
+pub const ear_on_head = """
+  air tank 1000ml compressor 100ml/s
+  limb head level bowed out 300ms back 300ms hose 0ms air 100ml
+  limb ear up down out 100ms back 100ms hose 0ms air 5ml
+  clash ear down head level
+
+  """
+
 test "a mistake in a file is refused, with its place" with scenarios {
   with_show(bear, bow, () => {
     write_file("empty", "")
@@ -59,6 +77,13 @@ test "a mistake in a file is refused, with its place" with scenarios {
     expect run_command("record stage stage") == refused("stage:1: expected part, play or pause")
     expect run_command("record stage empty").exit_code == 0
     expect run_command("record stage").exit_code == 2
+  })
+}
+
+test "a stage whose limbs support each other is refused" with scenarios {
+  with_show(ear_on_head + "clash head bowed ear up", "part a 1/beat\near x\nplay 60bpm a", () => {
+    expect run_command("record stage show")
+      == refused("stage: head can never move: it would have to be out before it could go out")
   })
 }
 

@@ -1,6 +1,6 @@
 // What `record` reports, and when it has each gesture land.
 import server/scenarios { CommandResult, read_file_bytes, run_command, write_file }
-import ../main { bear, bow, light_arm, rush, with_show }
+import ../main { bear, blinking_wolf, bow, light_arm, rush, solo, with_show }
 
 test "record reports each gesture's timing" with scenarios {
   with_show(bear, bow, () => {
@@ -84,5 +84,21 @@ test "idle gestures are played, but change neither the tape nor the timings" wit
     lively = run_command("record lively show -o tape").stdout
     expect lively.starts_with(plain) and not lively.contains(" 0 idle")
     expect read_file_bytes("tape") == read_file_bytes("plain")
+  })
+}
+
+test "a support's move and the blinks are counted, but aren't listed" with scenarios {
+  with_show(blinking_wolf, solo, () => {
+    expect run_command("record stage show -o tape") == CommandResult {
+      stdout: """
+        0:00:01.00  line 2     wolf.guitar high  on the beat: opened 430 ms ahead
+        Gestures: 1 on the beat
+        Tape: 0:01:05.00 long, in 28 bytes
+        Played: 2 moves from the tape and 12 idle, all at rest by 0:01:05.00
+        Air: the tank was 100% full at its lowest
+        Interlock: 0 moves held back
+
+        """,
+    }
   })
 }

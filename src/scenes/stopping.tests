@@ -2,7 +2,7 @@
 import tasks
 import unix
 import server/scenarios { CommandResult, run_command, start_command }
-import ../main { bear, bow, with_show }
+import ../main { bear, blinking_wolf, bow, solo, with_show }
 
 test "a stop sends the hat home before the head that supports it" with scenarios {
   with_show(bear, bow, () => {
@@ -71,5 +71,22 @@ test "a closed output sends the limbs home, and the stop is listed as an error" 
     _ = tasks.sleep(5s)
     process.close_output()
     expect process.wait_for_exit(1s) == 3 and lists_safe_stop(process.stderr())
+  })
+}
+
+test "a stop lets a stroke finish, and then sends its limb and its support home" with scenarios {
+  with_show(blinking_wolf, solo, () => {
+    _ = run_command("record stage show -o tape")
+    expect run_command("play stage tape --stop-at 750ms") == CommandResult {
+      stdout: """
+        Stopped at 0:00:00.75
+          0:00:01.00 to 0:00:01.48  wolf.guitar low
+          0:00:01.48 to 0:00:01.80  wolf.head level
+        Played: 2 moves from the tape and 0 idle, all at rest by 0:00:01.80
+        Air: the tank was 100% full at its lowest
+        Interlock: 0 moves held back
+
+        """,
+    }
   })
 }

@@ -1,6 +1,6 @@
 // Saving a tape, and reading it back with `play` and `bits`.
 import server/scenarios { CommandResult, check_all_or_nothing, read_file, run_command, write_file }
-import ../main { bear, bow, refused, rush, with_show }
+import ../main { bear, blinking_wolf, bow, refused, rush, solo, with_show }
 
 test "a saved tape plays as it did when it was recorded" with scenarios {
   with_show(bear, bow, () => {
@@ -43,8 +43,9 @@ test "a file that isn't this stage's tape is refused" with scenarios {
 
 test "a tape is never saved over an input" with scenarios {
   with_show(bear, bow, () => {
-    expect run_command("record stage show -o ./show")
-      == refused("./show: the tape would overwrite an input")
+    name = each("show", "./show")
+    expect run_command("record stage show -o {name}")
+      == refused("{name}: the tape would overwrite an input")
     expect read_file("show") == bow
     expect run_command("record stage show -o no/tape").exit_code == 3
   })
@@ -55,5 +56,14 @@ test "whatever fails, the saved tape is the old one or the new one" with scenari
     write_file("rush", rush)
     _ = run_command("record stage rush -o tape")
     check_all_or_nothing("record stage show -o tape", reads: ["play stage tape"])
+  })
+}
+
+test "a tape is refused even if the limb that was renamed has no moves on it" with scenarios {
+  with_show(blinking_wolf, solo, () => {
+    _ = run_command("record stage show -o tape")
+    write_file("other", blinking_wolf.replace("lids", "eyes"))
+    expect run_command("play other tape")
+      == refused("tape: the tape was made for a stage with other limbs")
   })
 }
