@@ -1,4 +1,5 @@
 import random
+import ./landings { landed }
 import ./model
 import ./reasons
 import ./samples { arm, bear, hat, head }
@@ -153,18 +154,7 @@ test "on any stage, a tape is safe with no interlock, and what's booked lands on
   stage = samples.random_stage(edit rng)
   script = samples.random_script(edit rng, stage.limbs.size)
   recording = record(stage, script)
-  trips = model.play_unguarded(stage, recording.tape)
-
-  // No two gestures are credited with the same trip.
-  var credited = Set<(Int, Int)>()
-  for at, gesture in script.gestures {
-    if recording.slots[at] is :refused(_) { continue }
-    trip = trips[gesture.limb].find_where(trip => gesture.beat - trip.land is 0 | 1)
-      else panic("a booked gesture didn't land")
-    expect trips[gesture.limb][trip].close >= gesture.release
-    expect credited.add((gesture.limb, trip))
-  }
-
+  _ = landed(stage, script, recording)
   reasons.expect_true_reasons(stage, script.gestures, recording.slots)
   reasons.expect_true_shortages(stage, script, recording.slots)
 }
@@ -205,22 +195,6 @@ test "a gesture that's brought back isn't lost because the rehearsals swing" {
 // Returns the script without the gestures of ranks below this one.
 fn down_to(rank: Rank, script: Script) -> Script {
   Script { ..script, gestures: script.gestures.filter(gesture => Int(gesture.rank) <= Int(rank)) }
-}
-
-// Returns the gestures that land on their beats when the tape is played with no interlock.
-fn landed(stage: Stage, script: Script, recording: Recording) -> List<Gesture> {
-  trips = model.play_unguarded(stage, recording.tape)
-  var found = List<Gesture>()
-  for at, gesture in script.gestures {
-    :booked(open) = recording.slots[at] else continue
-    expect trips[gesture.limb].any(trip => {
-      trip.open == open and gesture.beat - trip.land is 0 | 1 and trip.close >= gesture.release
-    })
-
-    found.push(gesture)
-  }
-
-  found
 }
 
 type Style = medley | groove

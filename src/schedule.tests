@@ -1,4 +1,5 @@
 import random
+import ./landings { expect_landing }
 import ./model
 import ./reasons
 import ./samples { arm, bear, hat, head }
@@ -93,9 +94,7 @@ test "with air to spare, every booked gesture lands on its beat with no interloc
   for at, gesture in script.gestures {
     expect slots[at] is not :refused(:short_of_air)
     if slots[at] is :booked(open) {
-      expect trips[gesture.limb].any(trip => {
-        trip.open == open and trip.land == gesture.beat and trip.close >= gesture.release
-      })
+      expect expect_landing(trips, gesture, open).land == gesture.beat
     }
   }
 

@@ -1,4 +1,5 @@
 import random
+import ./landings { expect_landing }
 import ./model
 import ./player
 import ./recorder
@@ -83,11 +84,6 @@ test "among trips that were timed for low pressure, each limb is still out when 
   planned = table.all_trips()
   _ = model.run(strong, player.tape_of(planned, show.length))
   for at, gesture in show.gestures {
-    if not table.has(at) { continue }
-    expect planned[gesture.limb].any(trip => {
-      trip.open == table.opening(at)
-        and gesture.beat - trip.land is 0 | 1
-        and trip.close >= gesture.release
-    })
+    if table.has(at) { _ = expect_landing(planned, gesture, table.opening(at)) }
   }
 }
