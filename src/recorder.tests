@@ -3,6 +3,7 @@ import ./landings { landed }
 import ./model
 import ./reasons
 import ./samples { arm, bear, hat, head }
+import ./shortages
 
 // The arm uses 200 ml for each hit, and has a hit every 600 ms, at beats 100, 160 and so on.
 fn drum(air: Str, hits: Int) -> (Recording, List<Trip>) {
@@ -130,7 +131,7 @@ test "when patience runs out, only the gestures that are still off the beat are 
   // Each hit leaves the tank 80 ml lower, so the seventh and the eighth land late at first.
   // Without the seventh, there's air for the eighth.
   expect slots.map(slot => if slot is :booked(_) { "x" } else { "." }).join("") == "xxxxxx.xxxx"
-  reasons.expect_true_shortages(stage, show, slots)
+  shortages.expect_script_asks_too_much(stage, show, slots)
 }
 
 test "a gesture isn't called too quick after one that was dropped for lack of air" {
@@ -156,15 +157,15 @@ test "on any stage, a tape is safe with no interlock, and what's booked lands on
   recording = record(stage, script)
   _ = landed(stage, script, recording)
   reasons.expect_true_reasons(stage, script.gestures, recording.slots)
-  reasons.expect_true_shortages(stage, script, recording.slots)
+  shortages.expect_script_asks_too_much(stage, script, recording.slots)
 }
 
 fn expect_true_refusals(stage: Stage, script: Script) {
   Recording { tape, slots } = record(stage, script)
-  reasons.expect_no_air_to_spare(stage, script.gestures, slots, model.run(stage, tape))
-  expect reasons.could_join(stage, script.gestures, slots, tape) == []
+  shortages.expect_no_air_to_spare(stage, script.gestures, slots, tape)
+  shortages.expect_none_could_join(stage, script.gestures, slots, tape)
   reasons.expect_true_reasons(stage, script.gestures, slots)
-  reasons.expect_true_shortages(stage, script, slots)
+  shortages.expect_script_asks_too_much(stage, script, slots)
 }
 
 fn try_overload(seed: Int) {
@@ -247,8 +248,8 @@ fn expect_true_ranked_refusals(stage: Stage, script: Script) {
     show = down_to(rank, script)
     Recording { tape, slots } = record(stage, show)
     reasons.expect_true_reasons(stage, show.gestures, slots)
-    reasons.expect_no_air_to_spare(stage, show.gestures, slots, model.run(stage, tape))
-    expect reasons.could_join(stage, show.gestures, slots, tape) == []
+    shortages.expect_no_air_to_spare(stage, show.gestures, slots, tape)
+    shortages.expect_none_could_join(stage, show.gestures, slots, tape)
   }
 }
 
