@@ -2,7 +2,7 @@ import random
 import ./landings { landed }
 import ./model
 import ./reasons
-import ./samples { arm, bear, hat, head }
+import ./samples { RankedStyle, arm, bear, down_to, hat, head }
 import ./shortages
 
 // The arm uses 200 ml for each hit, and has a hit every 600 ms, at beats 100, 160 and so on.
@@ -160,59 +160,11 @@ test "on any stage, a tape is safe with no interlock, and what's booked lands on
   shortages.expect_script_asks_too_much(stage, script, recording.slots)
 }
 
-fn expect_true_refusals(stage: Stage, script: Script) {
-  Recording { tape, slots } = record(stage, script)
-  shortages.expect_no_air_to_spare(stage, script.gestures, slots, tape)
-  shortages.expect_none_could_join(stage, script.gestures, slots, tape)
-  reasons.expect_true_reasons(stage, script.gestures, slots)
-  shortages.expect_script_asks_too_much(stage, script, slots)
-}
-
-fn try_overload(seed: Int) {
-  var rng = random.new(seed)
-  stage = samples.random_stage(edit rng, "tank 1200ml compressor {rng.between(10, 200)}ml/s")
-  expect_true_refusals(stage, samples.random_medley(edit rng, stage.limbs.size))
-}
-
-test "a gesture is only short of air if the tape that was made has none to spare" (seed: u32) {
-  try_overload(seed)
-}
-
-test "a shortage can come from the stroke that ends a long hold" { try_overload(1_003_353) }
-
-test "a shortage can come from a gesture that then loses its place" {
-  try_overload(each(1_028_449, 3_011_490))
-}
-
-test "a shortage can come from a limb that's slow to get home" { try_overload(3_049_988) }
-
-// About one generated show in 5,000 is like these.
-test "a gesture that's brought back isn't lost because the rehearsals swing" {
-  var rng = random.new(each(135_277, 176_439, 189_408, 199_934))
-  stage = samples.random_stage(edit rng)
-  expect_true_refusals(stage, samples.random_medley(edit rng, stage.limbs.size))
-}
-
-// Returns the script without the gestures of ranks below this one.
-fn down_to(rank: Rank, script: Script) -> Script {
-  Script { ..script, gestures: script.gestures.filter(gesture => Int(gesture.rank) <= Int(rank)) }
-}
-
-type Style = medley | groove
-
-fn ranked_overload(seed: Int, style: Style) -> (Stage, Script) {
-  var rng = random.new(seed)
-  stage = samples.random_stage(edit rng, "tank 1200ml compressor {rng.between(10, 400)}ml/s")
-  if style is :groove {
-    return (stage, samples.random_groove(edit rng, stage.limbs.size))
-  }
-
-  medley = samples.random_medley(edit rng, stage.limbs.size)
-  (stage, samples.with_random_ranks(edit rng, medley))
-}
-
-test "with any air, what lands without the lower ranks lands with them" (seed: u32, style: Style) {
-  (stage, script) = ranked_overload(seed, style)
+test "with any air, what lands without the lower ranks lands with them" (
+  seed: u32,
+  style: RankedStyle,
+) {
+  (stage, script) = samples.random_overload(seed, style)
   patience = each(1, default_patience)
   var higher = List<Gesture>()
   for rank in Rank.all {
@@ -223,15 +175,9 @@ test "with any air, what lands without the lower ranks lands with them" (seed: u
   }
 }
 
-test "a gesture that the interlock held back in rehearsal is booked for when it really opens" {
-  (stage, script) = ranked_overload(4538, :groove)
-  show = down_to(:accent, script)
-  expect not landed(stage, show, record(stage, show)).is_empty()
-}
-
 // The rehearsals only end because of this.
-test "a retreat from the whole show gives the last draft again" (seed: u32, style: Style) {
-  (stage, script) = ranked_overload(seed, style)
+test "a retreat from the whole show gives the last draft again" (seed: u32, style: RankedStyle) {
+  (stage, script) = samples.random_overload(seed, style)
   recording = record(stage, script)
   trips = model.play_unguarded(stage, recording.tape)
   var retreat = Retreat.new(script.length, trips)
@@ -241,21 +187,6 @@ test "a retreat from the whole show gives the last draft again" (seed: u32, styl
   again = plan(stage, script, Forecast.new(), retreat, edit is_starved)
   expect again.tape == recording.tape
   expect landed(stage, script, again) == landed(stage, script, recording)
-}
-
-fn expect_true_ranked_refusals(stage: Stage, script: Script) {
-  for rank in Rank.all {
-    show = down_to(rank, script)
-    Recording { tape, slots } = record(stage, show)
-    reasons.expect_true_reasons(stage, show.gestures, slots)
-    shortages.expect_no_air_to_spare(stage, show.gestures, slots, tape)
-    shortages.expect_none_could_join(stage, show.gestures, slots, tape)
-  }
-}
-
-test "whatever the ranks and the air, each reason is true" (seed: u32, style: Style) {
-  (stage, script) = ranked_overload(seed, style)
-  expect_true_ranked_refusals(stage, script)
 }
 
 test "lower ranks are still played at low pressure, where that costs no accent its beat" {
@@ -288,49 +219,6 @@ test "an accent comes back if ornaments save air, by keeping its support out" {
   show = script.parse(stage, "part a 3/beat\near Xoo\nplay 60bpm a*20")
   expect record(stage, down_to(:accent, show)).slots.has(:refused(:short_of_air))
   expect landed(stage, show, record(stage, show)) == show.gestures
-}
-
-test "a lower rank gets spare air, though new timings for the higher ones would swing" {
-  (seed, style) = each((2_000_721, Style.groove), (1_000_262, Style.medley))
-  (stage, script) = ranked_overload(seed, style)
-  expect_true_ranked_refusals(stage, script)
-}
-
-test "a lower rank gets spare air, though the higher ones were timed for a sag that's gone" {
-  (seed, style) = each(
-    (107, Style.groove),
-    (565, Style.groove),
-    (3_004_957, Style.groove),
-    (2_002_243, Style.medley),
-    (3_046_859, Style.medley),
-  )
-  (stage, script) = ranked_overload(seed, style)
-  expect_true_ranked_refusals(stage, script)
-}
-
-// About one generated overload in 100,000 is like these.
-test "a gesture gets spare air, though no number of rehearsals would settle on it" {
-  try_overload(each(176_530, 186_075))
-  (seed, style) = each((105_692, Style.groove), (151_968, Style.groove), (169_763, Style.medley))
-  (stage, script) = ranked_overload(seed, style)
-  expect_true_ranked_refusals(stage, script)
-}
-
-test "a gesture that saves air joins the tape as it is, though new timings would swing" {
-  try_overload(each(7737, 10_991, 37_730))
-  (stage, script) = ranked_overload(each(5230, 10_218, 21_752, 37_166), :groove)
-  expect_true_ranked_refusals(stage, script)
-}
-
-test "a gesture joins if it lifts a sag altogether, though the others then need new timings" {
-  (stage, script) = ranked_overload(each(3620, 6626, 40_552, 148_720), :groove)
-  expect_true_ranked_refusals(stage, script)
-}
-
-test "a gesture stays out if the one in its place is keeping a support out" {
-  try_overload(each(4895, 82_761))
-  (stage, script) = ranked_overload(each(17_664, 28_590, 32_446), :groove)
-  expect_true_ranked_refusals(stage, script)
 }
 
 test "with disabled limbs, each reason is true, and the rest is as if they'd been erased" (

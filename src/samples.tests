@@ -148,3 +148,29 @@ pub fn random_groove(edit rng: random.Rng, limbs: Size) -> Script {
 
   Script { length: beat + 300, gestures }
 }
+
+// A kind of show that's likely to run short of air.
+pub type Style = plain | plain_with_any_air | ranked | groove
+
+pub type RankedStyle = Style where it is :ranked | :groove
+
+// overloads.tests keeps some seeds for the shows that they draw, so the draws have to stay the
+// same.
+pub fn random_overload(seed: Int, style: Style) -> (Stage, Script) {
+  var rng = random.new(seed)
+  air: Text? = match style {
+    :plain => "tank 1200ml compressor {rng.between(10, 200)}ml/s"
+    :plain_with_any_air => none
+    :ranked | :groove => "tank 1200ml compressor {rng.between(10, 400)}ml/s"
+  }
+
+  stage = random_stage(edit rng, air)
+  if style is :groove { return (stage, random_groove(edit rng, stage.limbs.size)) }
+  medley = random_medley(edit rng, stage.limbs.size)
+  (stage, if style is :ranked { with_random_ranks(edit rng, medley) } else { medley })
+}
+
+// Returns the script without the gestures of ranks below this one.
+pub fn down_to(rank: Rank, script: Script) -> Script {
+  Script { ..script, gestures: script.gestures.filter(gesture => Int(gesture.rank) <= Int(rank)) }
+}
