@@ -112,9 +112,8 @@ fn fidget_for(stage: Stage, habit: Habit, open: Size) -> Fidget {
   claim is_timed(result, stage) and result.limb == habit.limb and result.trip.open == open
 
   limb = stage.limbs[habit.limb]
-  land = open + limb.hose + limb.out
-  close = land + habit.hold
-  Fidget { limb: habit.limb, trip: Trip { open, land, close, home: close + limb.hose + limb.back } }
+  land = open + limb.stroke_time(is_out: true)
+  Fidget { limb: habit.limb, trip: Trip.at_working_pressure(limb, land, land + habit.hold) }
 }
 
 fn Idler.has_room(self, preview: Preview, fidget: Fidget, obstacles: [Pose]) -> Bool {

@@ -58,7 +58,7 @@ pub fn parse(stage: Stage, text: Str) -> Script {
 fn count_in(stage: Stage) -> Size {
   var longest = 0
   for limb, supports in stage.supports {
-    lead = ([limb] + supports).sum(each => stage.limbs[each].hose + stage.limbs[each].out)
+    lead = ([limb] + supports).sum(each => stage.limbs[each].stroke_time(is_out: true))
     longest = max(longest, lead)
   }
 

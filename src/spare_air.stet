@@ -33,7 +33,7 @@ pub fn SpareAir.new(stage: Stage, tape: Tape) -> SpareAir {
   from stage
 
   // A gesture that's added may get home after the tape's present end.
-  length = tape.length + stage.limbs.sum(limb => limb.hose + limb.back)
+  length = tape.length + stage.limbs.sum(limb => limb.stroke_time(is_out: false))
   var run = Player.new(stage, tape), speeds = List<Speed>(), draws = List<Int>()
   var levels: List<Int> = [run.rig.tank]
   for _ in 0..length {

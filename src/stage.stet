@@ -82,6 +82,9 @@ pub fn Limb.travel(self, is_out: Bool) -> Travel {
   if is_out { @out } else { @back }
 }
 
+// The frames from when a limb's valve switches until it arrives, at working pressure.
+pub fn Limb.stroke_time(self, is_out: Bool) -> Int { @hose + @travel(is_out) }
+
 pub fn Limb.pose(self, is_out: Bool) -> Str {
   if is_out { @out_pose } else { @rest_pose }
 }

@@ -129,10 +129,10 @@ pub fn Timetable.add(edit self, at: Size) {
   // rest throughout, and the gesture's own limb when it sets off. A limb that has a gesture of its
   // own to come has to get home first.
   for (limb, trip) in moves {
-    for rival in copy @alone.rivals[limb] { @clear(rival, trip.open, trip.home) }
-    if limb == gesture.limb { @clear(limb, trip.open, trip.open) }
+    for rival in copy @alone.rivals[limb] { @send_home(rival, trip.open, trip.home) }
+    if limb == gesture.limb { @send_home(limb, trip.open, trip.open) }
     if @next_gesture(limb, gesture.beat) is some(next) and @opening(next) < trip.home {
-      @clear(limb, trip.home, trip.home)
+      @send_home(limb, trip.home, trip.home)
     }
   }
 
@@ -241,12 +241,13 @@ fn Timetable.merge(edit self, limb: LimbId, trip: Trip) {
 }
 
 // Has a limb at rest from `from` to `to`, which its gestures and its leaners' have to allow.
-fn Timetable.clear(edit self, limb: LimbId, from: Int, to: Int) {
+fn Timetable.send_home(edit self, limb: LimbId, from: Int, to: Int) {
   if @trips_during(limb, from, to).is_empty() { return }
-  hardware = @stage.limbs[limb]
-  for leaner in copy @leaners[limb] {
-    @clear(leaner, from - hardware.hose - hardware.back, to + hardware.hose + hardware.out)
-  }
+
+  // Its leaners have to be home before it sets off, and stay there until it's out again.
+  leaves = from - @stage.limbs[limb].stroke_time(is_out: false)
+  returns = to + @stage.limbs[limb].stroke_time(is_out: true)
+  for leaner in copy @leaners[limb] { @send_home(leaner, leaves, returns) }
 
   @retime(limb, from, to)
 }
@@ -254,13 +255,11 @@ fn Timetable.clear(edit self, limb: LimbId, from: Int, to: Int) {
 // Has a limb out for no longer than it's needed, from `from` to `to`. The trips that reach outside
 // that time keep their far ends.
 fn Timetable.retime(edit self, limb: LimbId, from: Int, to: Int) {
-  hardware = @stage.limbs[limb]
   for trip in @trips_during(limb, from, to) {
     @make(Edit { entry: :trip(limb, trip), is_added: false })
     for Need { land, close } in @needs_around(limb, from, to) {
       if land < trip.land or close > trip.close { continue }
-      (open, home) = (land - hardware.out - hardware.hose, close + hardware.hose + hardware.back)
-      var part = Trip { open, land, close, home }
+      var part = Trip.at_working_pressure(@stage.limbs[limb], land, close)
       if land < from { (part.open, part.land) = (trip.open, trip.land) }
       if close > to { (part.close, part.home) = (trip.close, trip.home) }
       @merge(limb, part)

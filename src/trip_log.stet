@@ -2,10 +2,21 @@
 part proofs/trip_log
 
 import ./rig { Cylinder }
+import ./stage { Limb }
 
 // One round trip of a limb: its valve opens, it lands in its out pose, its valve closes, and it's
 // home again. In a log, a time is 0 until it has happened.
 pub data Trip { open: Size, land: Size = 0, close: Size = 0, home: Size = 0 }
+
+// Returns the trip that has a limb fully out from `land` to `close`, at working pressure.
+pub fn Trip.at_working_pressure(limb: Limb, land: Size, close: Size) -> Trip {
+  Trip {
+    open: land - limb.stroke_time(is_out: true),
+    land,
+    close,
+    home: close + limb.stroke_time(is_out: false),
+  }
+}
 
 pub data Phase { valve: Bool, is_moving: Bool }
 
