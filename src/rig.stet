@@ -119,6 +119,11 @@ pub fn refill_per_frame(stage: Stage) -> Int {
   stage.air.compressor * (per_milliliter / frames.per_second)
 }
 
+// What the tank holds after a frame that began with `level`, and in which the pistons drew `drawn`.
+pub fn level_after(stage: Stage, level: Int, drawn: Int) -> Int {
+  min(level - drawn + refill_per_frame(stage), capacity(stage))
+}
+
 pub fn Rig.speed(self) -> Speed {
   claim result == speed_at(@tank, @stage)
 
@@ -225,14 +230,7 @@ pub fn Rig.switch(edit self, limb: LimbId) -> Bool {
   if not @may_switch(limb) { return false }
   valve = not @cylinders[limb].valve
   hardware = @stage.limbs[limb]
-  steps = hardware.travel(valve) * full_speed
-  @cylinders[limb] = Cylinder {
-    valve,
-    hose_left: hardware.hose,
-    steps_left: steps,
-    air_per_step: hardware.air * per_milliliter / steps,
-  }
-
+  @cylinders[limb] = Cylinder.setting_off(hardware, valve)
   @moving.push(limb)
   @timers = proof_only(
     @timers.with_item_at(limb, hardware.hose + if valve { hardware.out } else { hardware.back })
@@ -317,7 +315,7 @@ pub fn Rig.advance(edit self, edit arrived: List<LimbId>) -> Int {
   }
 
   if not arrived.is_empty() { @moving.retain(limb => @cylinders[limb].steps_left > 0) }
-  @tank = min(@tank - drawn + refill_per_frame(@stage), capacity(@stage))
+  @tank = level_after(@stage, @tank, drawn)
   @timers = proof_only(@timers.map(timer => max(timer - 1, 0)))
   drawn
 }
@@ -343,13 +341,29 @@ pub spec fn is_a_frame_on(was: Cylinder, now: Cylinder, speed: Int) -> Bool {
       == if was.hose_left > 0 { was.steps_left } else { max(was.steps_left - speed, 0) }
 }
 
-// Returns the air that it drew.
+// Returns a limb's cylinder just as its valve has switched to `valve`.
+pub fn Cylinder.setting_off(hardware: Limb, valve: Bool) -> Cylinder {
+  steps = hardware.travel(valve) * full_speed
+  Cylinder {
+    valve,
+    hose_left: hardware.hose,
+    steps_left: steps,
+    air_per_step: hardware.air * per_milliliter / steps,
+  }
+}
+
+// Runs for one frame, and returns the air that it drew.
 fn Cylinder.advance(edit self, speed: Speed) -> Int {
   if @hose_left > 0 {
     @hose_left -= 1
     return 0
   }
 
+  @move_piston(speed)
+}
+
+// Runs for one frame once the air has come through the hose, and returns the air that it drew.
+pub fn Cylinder.move_piston(edit self, speed: Speed) -> Int {
   steps = min(speed, @steps_left)
   @steps_left -= steps
   steps * @air_per_step

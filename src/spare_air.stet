@@ -1,7 +1,7 @@
 // The air that a tape leaves unused, which more strokes could have without changing any piston's
-// speed. It follows the tank a frame at a time, just as the rig does.
+// speed. It follows the tank a frame at a time, with the rig's own arithmetic.
 import ./player { Player }
-import ./rig { Speed, full_speed }
+import ./rig { Cylinder, Speed, full_speed }
 import ./stage { Stage }
 import ./tape { Tape }
 import ./timetable { Stroke }
@@ -80,7 +80,7 @@ pub fn SpareAir.effect_of(edit self, changes: Map<Stroke, Int>) -> Effect {
     if level < @floor(frame) { return :runs_low }
     is_changed = level != @levels[frame] or draws[frame - from] != @draws[frame]
     if @is_in_sag(frame) and is_changed { eases_a_sag = true }
-    level = @level_after(level, draws[frame - from])
+    level = rig.level_after(@stage, level, draws[frame - from])
   }
 
   if level < @bounds[to].least { return :runs_low }
@@ -94,13 +94,11 @@ fn SpareAir.draws_with(self, changes: Map<Stroke, Int>) -> (Size, List<Int>) {
 
   var draws = copy @draws[from..to]
   for stroke, sign in changes {
-    hardware = @stage.limbs[stroke.limb]
-    var steps_left = hardware.travel(stroke.is_out) * full_speed
-    air_per_step = hardware.air * rig.per_milliliter / steps_left
+    var cylinder = Cylinder.setting_off(@stage.limbs[stroke.limb], stroke.is_out)
     for frame in stroke.start..stroke.end {
-      steps = if sign > 0 { full_speed } else { min(@speeds[frame], steps_left) }
-      draws[frame - from] += sign * steps * air_per_step
-      steps_left -= steps
+      // A stroke that's added is timed for working pressure. One that's removed had the tape's.
+      speed = if sign > 0 { full_speed } else { @speeds[frame] }
+      draws[frame - from] += sign * cylinder.move_piston(speed)
     }
   }
 
@@ -119,15 +117,11 @@ fn SpareAir.is_in_sag(self, frame: Size) -> Bool { @speeds[frame] < full_speed }
 // The least that a change may leave in the tank.
 pub fn SpareAir.floor(self, frame: Size) -> Int { min(@levels[frame], rig.working_level(@stage)) }
 
-fn SpareAir.level_after(self, level: Int, draw: Int) -> Int {
-  min(level - draw + rig.refill_per_frame(@stage), rig.capacity(@stage))
-}
-
 // Brings the level in the frame `from` up to date, and the bounds in the frame `to`.
 fn SpareAir.refresh(edit self, from: Size, to: Size) {
   while @last_fresh_level < from {
     frame = @last_fresh_level
-    @levels[frame + 1] = @level_after(@levels[frame], @draws[frame])
+    @levels[frame + 1] = rig.level_after(@stage, @levels[frame], @draws[frame])
     @last_fresh_level += 1
   }
 
