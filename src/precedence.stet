@@ -3,6 +3,7 @@
 import ./forecast { working_pressure }
 import ./schedule { Schedule, Slot }
 import ./script { Gesture, Rank }
+import ./solo { Solo }
 import ./stage { Stage }
 
 // The gesture in the position `at` would cost a later one its beat, even at working pressure.
@@ -11,7 +12,7 @@ pub data Conflict { at: Size, victim: Gesture }
 
 // Returns a conflict for each gesture that isn't kept, and is in the way of a later one that is.
 pub fn conflicts(stage: Stage, gestures: [Gesture], is_kept: [Bool]) -> List<Conflict> {
-  var alone = Schedule.new(stage, working_pressure), found = List<Conflict>()
+  var solo = Solo.new(stage), found = List<Conflict>()
 
   // Each limb's next gesture that's kept, in order. If that one fits, so do those after it.
   var ahead = List<Gesture>()
@@ -19,13 +20,8 @@ pub fn conflicts(stage: Stage, gestures: [Gesture], is_kept: [Bool]) -> List<Con
     if is_kept[at] {
       ahead.retain(next => next.limb != gesture.limb)
       ahead.insert(0, gesture)
-    } else if not ahead.is_empty() {
-      // At working pressure, gestures that fit in pairs fit all together.
-      alone.clear()
-      _ = alone.book(gesture)
-      if ahead.first_where(next => alone.refusal(next) is not none) is some(victim) {
-        found.push(Conflict { at, victim })
-      }
+    } else if ahead.first_where(next => not solo.both_fit(gesture, next)) is some(victim) {
+      found.push(Conflict { at, victim })
     }
   }
 

@@ -1,7 +1,7 @@
 // Stages, scripts and tapes that several modules' tests share.
 import random
 import ./script { Gesture, Rank, Script }
-import ./stage { Stage }
+import ./stage { LimbId, Stage }
 import ./tape { Pulse, Tape }
 
 pub const arm = 0
@@ -35,6 +35,8 @@ pub fn drum_and_jaw_text(jaw_ml: Int = 5) -> Text {
 
     """
 }
+
+pub fn hit(limb: LimbId, beat: Size) -> Gesture { Gesture { limb, beat, release: beat, line: 1 } }
 
 // Returns a stage of up to six limbs, named by number, with habits and both kinds of clash.
 // Unless it's given `air`, it may well run short when it's busy.

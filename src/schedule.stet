@@ -30,7 +30,7 @@ pub type Schedule {
   stage: read Stage,
   forecast: read Forecast,
   retreat: read Retreat?,  // Its trips keep their timings, whatever the forecast says.
-  pub readonly rivals: List<List<LimbId>>,  // The limbs that can't be out while each limb is.
+  rivals: List<List<LimbId>>,
   bookings: List<List<Booking>>,
   ready_at: List<Size>,        // When each limb would be home from its own latest gesture.
   changes: List<Change> = [],  // Scratch space.
@@ -42,9 +42,7 @@ pub fn Schedule.new(stage: Stage, forecast: Forecast, retreat: read Retreat? = n
     stage,
     forecast,
     retreat,
-    rivals: List.filled_by(count, limb => {
-      stage.obstacles(limb).filter(pose => pose.is_out).map(pose => pose.limb)
-    }),
+    rivals: stage.rivals(),
     bookings: List.filled_by(count, _ => List<Booking>()),
     ready_at: List.filled(count, 0),
   }

@@ -70,6 +70,13 @@ pub fn Stage.obstacles(self, limb: LimbId) -> List<Pose> {
   })
 }
 
+// Returns, for each limb, the limbs that can't be out while it is.
+pub fn Stage.rivals(self) -> List<List<LimbId>> {
+  List.filled_by(@limbs.size, limb => {
+    @obstacles(limb).filter(pose => pose.is_out).map(pose => pose.limb)
+  })
+}
+
 pub spec fn Stage.lists_obstacles(self, limb: LimbId, poses: [Pose]) -> Bool {
   out = Pose { limb, is_out: true }
   (every pose in poses { pose.limb < @limbs.size }) and every clash in @clashes {

@@ -3,9 +3,9 @@
 // Whatever is added or moved is timed for working pressure, and all else stays as it was. Whether
 // there's air for that is for the caller to judge, from the strokes that have changed.
 import sorted { SortedMap }
-import ./forecast
-import ./schedule { Schedule, Slot }
+import ./schedule { Slot }
 import ./script { Gesture }
+import ./solo { Solo }
 import ./stage { LimbId, Stage }
 import ./trip_log { Trip }
 
@@ -21,12 +21,13 @@ data Need { land: Size, close: Size }
 pub type Timetable {
   stage: read Stage,
   gestures: [Gesture],
+  rivals: List<List<LimbId>>,          // The limbs that can't be out while each limb is.
   leaners: List<List<LimbId>>,         // The limbs that each limb supports.
   neighbors: List<List<LimbId>>,       // The limbs whose gestures could be in each limb's way.
   booked: List<SortedMap<Int, Size>>,  // The positions of each limb's gestures, by their beats.
   trips: List<SortedMap<Int, Trip>>,   // Each limb's trips, by when they open.
   edits: List<Edit> = [],              // What's been done since the last `keep`.
-  alone: Schedule,                     // Scratch space.
+  solo: Solo,
 }
 
 // `played` is what each limb does when the tape is played.
@@ -38,14 +39,14 @@ pub fn Timetable.new(
 ) -> Timetable {
   from stage, gestures
 
-  alone = Schedule.new(stage, forecast.working_pressure)
+  rivals = stage.rivals()
   var leaners = stage.limbs.map(_ => List<LimbId>())
   for limb, supports in stage.supports {
     for support in supports { leaners[support].push(limb) }
   }
 
   neighbors = List.filled_by(leaners.size, limb => {
-    involved = ([limb] + stage.supports[limb]).flat_map(each => [each] + alone.rivals[each])
+    involved = ([limb] + stage.supports[limb]).flat_map(each => [each] + rivals[each])
     Set.of(involved.flat_map(each => [each] + leaners[each])).keys()
   })
 
@@ -59,7 +60,7 @@ pub fn Timetable.new(
     for trip in own { _ = trips[limb].put(trip.open, trip) }
   }
 
-  Timetable { stage, gestures, leaners, neighbors, booked, trips, alone }
+  Timetable { stage, gestures, rivals, leaners, neighbors, booked, trips, solo: Solo.new(stage) }
 }
 
 // Returns each limb's trips.
@@ -107,9 +108,7 @@ pub fn Timetable.in_the_way_of(edit self, at: Size) -> List<Size> {
   for neighbor in @neighbors[@gestures[at].limb] {
     from = last_before(@booked[neighbor], @gestures[at].beat)
     for (_, other) in @booked[neighbor].iter().at_least(from).pairs() {
-      @alone.clear()
-      _ = @alone.book(@gestures[min(at, other)])
-      if @alone.refusal(@gestures[max(at, other)]) is not none {
+      if not @solo.both_fit(@gestures[min(at, other)], @gestures[max(at, other)]) {
         found.push(other)
       } else if other > at {
         break
@@ -123,13 +122,13 @@ pub fn Timetable.in_the_way_of(edit self, at: Size) -> List<Size> {
 // Adds a gesture that no other is in the way of.
 pub fn Timetable.add(edit self, at: Size) {
   gesture = @gestures[at]
-  moves = @trips_for(gesture)
+  moves = @solo.trips_for(gesture)
 
   // A trip that was timed for lower pressure may still have to make room. The rivals have to be at
   // rest throughout, and the gesture's own limb when it sets off. A limb that has a gesture of its
   // own to come has to get home first.
   for (limb, trip) in moves {
-    for rival in copy @alone.rivals[limb] { @send_home(rival, trip.open, trip.home) }
+    for rival in copy @rivals[limb] { @send_home(rival, trip.open, trip.home) }
     if limb == gesture.limb { @send_home(limb, trip.open, trip.open) }
     if @next_gesture(limb, gesture.beat) is some(next) and @opening(next) < trip.home {
       @send_home(limb, trip.home, trip.home)
@@ -143,7 +142,7 @@ pub fn Timetable.add(edit self, at: Size) {
 // Takes a gesture off the tape, with as much of its supports' trips as no other needs.
 pub fn Timetable.remove(edit self, at: Size) {
   @make(Edit { entry: :gesture(at), is_added: false })
-  for (limb, trip) in @trips_for(@gestures[at]) { @retime(limb, trip.land, trip.close) }
+  for (limb, trip) in @solo.trips_for(@gestures[at]) { @retime(limb, trip.land, trip.close) }
 }
 
 // Returns the strokes that have changed since the last `keep`, with 1 if added and -1 if removed.
@@ -163,7 +162,7 @@ pub fn Timetable.changes(self) -> Map<Stroke, Int> {
 // Returns the changes that a gesture would make to an empty tape.
 pub fn Timetable.strokes_alone(edit self, at: Size) -> Map<Stroke, Int> {
   var signs = Map<Stroke, Int>()
-  for (limb, trip) in @trips_for(@gestures[at]) {
+  for (limb, trip) in @solo.trips_for(@gestures[at]) {
     for stroke in @strokes_of(limb, trip) { signs[stroke] = 1 }
   }
 
@@ -208,13 +207,6 @@ fn Timetable.apply(edit self, change: Edit) {
     :gesture(at) if change.is_added => _ = @booked[@gestures[at].limb].put(@gestures[at].beat, at)
     :gesture(at) => _ = @booked[@gestures[at].limb].remove(@gestures[at].beat)
   }
-}
-
-// Returns the trips that a gesture would call for by itself, with each support after its leaners.
-fn Timetable.trips_for(edit self, gesture: Gesture) -> List<(LimbId, Trip)> {
-  @alone.clear()
-  _ = @alone.book(gesture)
-  ([gesture.limb] + @stage.supports[gesture.limb]).map(limb => (limb, @alone.last_trip(limb)))
 }
 
 fn Timetable.next_gesture(self, limb: LimbId, frame: Size) -> Size? {

@@ -1,11 +1,11 @@
 import random
+import ./forecast
 import ./landings { expect_landing }
 import ./model
 import ./player
 import ./recorder
-import ./samples { arm, bear, hat, head }
-
-fn hit(limb: LimbId, beat: Size) -> Gesture { Gesture { limb, beat, release: beat, line: 1 } }
+import ./samples { arm, bear, hat, head, hit }
+import ./schedule { Schedule }
 
 const left_out: Slot = :refused(:short_of_air)
 
