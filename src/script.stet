@@ -1,6 +1,6 @@
 // The gestures that a show calls for. A script draws its parts as a drum machine would, with a row
 // for each limb, and then plays them at a tempo.
-import ./exact_time { ExactTime }
+import ./exact_time { ExactTime, Span }
 import ./frames
 import ./stage { LimbId, Stage, find_limb }
 import ./syntax { Line }
@@ -118,8 +118,9 @@ fn Reader.play(edit self, line: Line) {
       fail line.mistake("at this tempo, the steps of {name} are shorter than a frame of tape")
     }
 
-    steps = @now.steps(frames_per_minute, steps_per_minute)
-    @now.add(repeats, part.steps * frames_per_minute, steps_per_minute)
+    step_length = Span { frames: frames_per_minute, parts: steps_per_minute }
+    steps = @now.steps(step_length)
+    @now.add(step_length, count: repeats * part.steps)
     if @now.is_after(frames.max_show) { fail too_long(line) }
 
     for repeat in 0..repeats {
@@ -140,7 +141,7 @@ fn Reader.play(edit self, line: Line) {
 fn Reader.pause(edit self, line: Line) {
   [_, time] = line.words else fail line.mistake("expected a line like: pause 90s")
   @open_part = none
-  @now.add(line.exact_duration(time, 0s, 24h).ms(), 1, frames.ms_each)
+  @now.add(Span.of_duration(line.duration(time, 0s, 24h)))
   if @now.is_after(frames.max_show) { fail too_long(line) }
 }
 

@@ -163,9 +163,9 @@ fn parse_limb(line: Line, earlier: [Limb]) -> Limb {
     name,
     rest_pose,
     out_pose,
-    out: line.duration(out, 1ms, 10s),
-    back: line.duration(back, 1ms, 10s),
-    hose: line.duration(hose, 0s, 10s),
+    out: line.whole_frames(out, 1ms, 10s),
+    back: line.whole_frames(back, 1ms, 10s),
+    hose: line.whole_frames(hose, 0s, 10s),
     air: line.amount(air, "ml", 1, max_milliliters),
   }
 }
@@ -194,8 +194,8 @@ fn parse_habit(line: Line, limbs: [Limb]) -> Habit {
 
   Habit {
     limb: find_limb(limbs, line, name),
-    interval: line.duration(interval, 1s, 24h),
-    hold: line.duration(hold, 0s, 10s),
+    interval: line.whole_frames(interval, 1s, 24h),
+    hold: line.whole_frames(hold, 0s, 10s),
   }
 }
 

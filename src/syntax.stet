@@ -29,13 +29,8 @@ pub fn Line.amount(self, word: Str, unit: Str, low: Int, high: Int) -> Int {
   fail @mistake("expected {low}{unit} to {high}{unit}, but found \"{word}\"")
 }
 
-// Reads a length of time, and rounds it up to whole frames.
-pub fn Line.duration(self, word: Str, low: Duration, high: Duration) -> Int {
-  @exact_duration(word, low, high).ms().ceil_div(frames.ms_each)
-}
-
 // Reads a length of time, such as 80ms, 4s or 15m.
-pub fn Line.exact_duration(self, word: Str, low: Duration, high: Duration) -> Duration {
+pub fn Line.duration(self, word: Str, low: Duration, high: Duration) -> Duration {
   for (unit, length) in [("ms", 1ms), ("s", 1s), ("m", 1m)] {
     if number_before(word, unit) is some(count) and low <= length * count <= high {
       return length * count
@@ -43,6 +38,11 @@ pub fn Line.exact_duration(self, word: Str, low: Duration, high: Duration) -> Du
   }
 
   fail @mistake("expected a time from {low} to {high}, in whole ms, s or m, but found \"{word}\"")
+}
+
+// Reads a length of time, and rounds it up to whole frames.
+pub fn Line.whole_frames(self, word: Str, low: Duration, high: Duration) -> Int {
+  @duration(word, low, high).ms().ceil_div(frames.ms_each)
 }
 
 fn number_before(word: Str, unit: Str) -> Int? {
@@ -66,8 +66,8 @@ test "each line is read by itself, however the lines end" (choices: List<(u8, u8
 
 test "a time is rounded up to whole frames" {
   line = Line { number: 1, words: [] }
-  expect ["0ms", "1ms", "10ms", "95ms", "4s", "2m"].map(word => line.duration(word, 0s, 2m))
+  expect ["0ms", "1ms", "10ms", "95ms", "4s", "2m"].map(word => line.whole_frames(word, 0s, 2m))
     == [0, 1, 1, 10, 400, 12_000]
   wrong = each("3m", "4", "ms", "-1s", "1.5s", "9223372036854775807m", "99999999999999999999s")
-  expect line.duration(wrong, 0s, 2m) fails Mistake { line: some(1), .. }
+  expect line.whole_frames(wrong, 0s, 2m) fails Mistake { line: some(1), .. }
 }
