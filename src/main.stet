@@ -105,7 +105,7 @@ fn record(stage_file: cli.File, script_file: cli.File, options: Record) -> u8 {
     add(report.summary(played))
   })
 
-  is_too_big = bytes.size > tape_file.size_budget(saved.length)
+  is_too_big = tape_file.is_over_budget(saved.length, bytes.size)
   if timings.problems > 0 or is_too_big or played.held_count() > 0 { 1 } else { 0 }
 }
 

@@ -123,9 +123,9 @@ fn Report.tally_line(self, title: Str, rank: Rank) -> Text {
 }
 
 pub fn tape_size(length: Size, size: Size) -> Text {
-  budget = tape_file.size_budget(length)
-  excess = if size > budget { ", which is over its budget of {budget.with_commas()}" } else { "" }
-  "Tape: {frames.clock(length)} long, in {size.with_commas()} bytes{excess}\n"
+  line = "Tape: {frames.clock(length)} long, in {size.with_commas()} bytes"
+  if not tape_file.is_over_budget(length, size) { return line + "\n" }
+  "{line}, which is over its budget of {tape_file.size_budget(length).with_commas()}\n"
 }
 
 pub fn summary(played: Performance) -> Text {

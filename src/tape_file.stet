@@ -36,6 +36,8 @@ pub fn size_budget(length: Size) -> Int {
   48 * 1024 * max(length, evening) / evening
 }
 
+pub fn is_over_budget(length: Size, size: Size) -> Bool { size > size_budget(length) }
+
 fn wiring(stage: Stage) -> u32 {
   crc.crc32(0, stage.limbs.map(limb => "{limb.name}\n").join(""))
 }
