@@ -48,8 +48,7 @@ fn Draft.new(script: Script, planned: [Slot], take trips: List<List<Trip>>) -> D
 
   slots = List.filled_by(planned.size, at => {
     gesture = script.gestures[at]
-    if planned[at] is :booked(open)
-        and find_trip(trips[gesture.limb], gesture, open) is some(trip) {
+    if planned[at] is :booked(open) and gesture.find_trip(trips[gesture.limb], open) is some(trip) {
       Slot.booked(trip.open)
     } else {
       planned[at]
@@ -305,7 +304,7 @@ fn off_beat(script: Script, slots: [Slot], trips: [List<Trip>]) -> List<Size> {
   var missed = List<Size>()
   for at, gesture in script.gestures {
     :booked(open) = slots[at] else continue
-    if find_trip(trips[gesture.limb], gesture, open) is some(trip)
+    if gesture.find_trip(trips[gesture.limb], open) is some(trip)
         and gesture.is_on_beat(trip.land) {
       continue
     }
@@ -314,10 +313,4 @@ fn off_beat(script: Script, slots: [Slot], trips: [List<Trip>]) -> List<Size> {
   }
 
   missed
-}
-
-// Returns the trip that was made for a gesture whose bit went to 1 in the frame `open`.
-pub fn find_trip(trips: [Trip], gesture: Gesture, open: Size) -> Trip? {
-  trip = try trips.get(trips.partition_point(trip => trip.open < open))
-  if trip.open < gesture.release { trip } else { none }
 }

@@ -2,7 +2,6 @@
 import ./frames
 import ./performance { Performance }
 import ./player { Player }
-import ./recorder
 import ./rig
 import ./schedule { Refusal, Slot }
 import ./script { Gesture, Rank }
@@ -27,7 +26,7 @@ pub fn outcome(gesture: Gesture, slot: Slot, trips: [Trip]) -> Outcome {
   match slot {
     :refused(refusal) => :left_out(refusal)
     :booked(open) => {
-      trip = recorder.find_trip(trips, gesture, open) else return :missed
+      trip = gesture.find_trip(trips, open) else return :missed
       if gesture.is_on_beat(trip.land) { :on_beat(trip) } else { :off_beat(trip) }
     }
   }

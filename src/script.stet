@@ -4,6 +4,7 @@ import ./exact_time { ExactTime, Span }
 import ./frames
 import ./stage { LimbId, Stage, find_limb }
 import ./syntax { Line }
+import ./trip_log { Trip }
 
 // How much a gesture matters, from the most to the least.
 pub table Rank | symbol: u8 {
@@ -21,6 +22,13 @@ pub data Gesture { limb: LimbId, beat: Size, release: Size, line: Int, rank: Ran
 // While the pressure falls, starting a frame later can mean landing two frames later. So a limb may
 // have to land one frame early.
 pub fn Gesture.is_on_beat(self, land: Size) -> Bool { @beat - 1 <= land <= @beat }
+
+// Returns the trip in its limb's log that was made for it, if its bit went to 1 in the frame
+// `open`.
+pub fn Gesture.find_trip(self, trips: [Trip], open: Size) -> Trip? {
+  trip = try trips.get(trips.partition_point(trip => trip.open < open))
+  if trip.open < @release { trip } else { none }
+}
 
 // The gestures are in order of their beats, and then of their lines.
 pub data Script { length: Size, gestures: List<Gesture> }
