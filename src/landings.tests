@@ -1,4 +1,5 @@
 // Checks that what was booked really lands. It calls none of the program's code.
+import ./draft { Draft }
 import ./model
 import ./recorder { Recording }
 import ./script { Gesture, Script }
@@ -26,4 +27,12 @@ pub fn landed(stage: Stage, script: Script, recording: Recording) -> List<Gestur
   }
 
   found
+}
+
+// Returns the draft that a recording was made from, with its trips as the model plays them.
+pub fn draft_of(stage: Stage, recording: Recording) -> Draft {
+  Draft {
+    openings: recording.slots.map(slot => if slot is :booked(open) { some(open) } else { none }),
+    trips: model.play_unguarded(stage, recording.tape),
+  }
 }

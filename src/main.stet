@@ -2,6 +2,7 @@
 import cli
 import io
 import system
+import ./draft
 import ./frames
 import ./performance { Performance }
 import ./recorder
@@ -77,7 +78,7 @@ fn record(stage_file: cli.File, script_file: cli.File, options: Record) -> u8 {
     fail located(script_file, mistake)
   }
 
-  recording = recorder.record(band, show) catch recorder.TooLong {} {
+  recording = recorder.record(band, show) catch draft.TooLong {} {
     fail BadInput { message: "{script_file.text()}: the show would last more than a day" }
   }
 

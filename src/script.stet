@@ -33,6 +33,11 @@ pub fn Gesture.find_trip(self, trips: [Trip], open: Size) -> Trip? {
 // The gestures are in order of their beats, and then of their lines.
 pub data Script { length: Size, gestures: List<Gesture> }
 
+// Returns the ranks that the script uses, from the highest.
+pub fn Script.ranks(self) -> List<Rank> {
+  Rank.all.filter(rank => @gestures.any(gesture => gesture.rank == rank))
+}
+
 // An X, an x or an o in a row, with the number of dashes that follow it.
 data Mark { limb: LimbId, step: Size, hold: Size, line: Int, rank: Rank }
 

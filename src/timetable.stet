@@ -3,7 +3,7 @@
 // Whatever is added or moved is timed for working pressure, and all else stays as it was. Whether
 // there's air for that is for the caller to judge, from the strokes that have changed.
 import sorted { SortedMap }
-import ./schedule { Slot }
+import ./draft { Draft }
 import ./script { Gesture }
 import ./solo { Solo }
 import ./stage { LimbId, Stage }
@@ -30,13 +30,8 @@ pub type Timetable {
   solo: Solo,
 }
 
-// `played` is what each limb does when the tape is played.
-pub fn Timetable.new(
-  stage: Stage,
-  gestures: [Gesture],
-  slots: [Slot],
-  played: [List<Trip>],
-) -> Timetable {
+// The draft has to have been played.
+pub fn Timetable.new(stage: Stage, gestures: [Gesture], draft: Draft) -> Timetable {
   from stage, gestures
 
   rivals = stage.rivals()
@@ -52,28 +47,30 @@ pub fn Timetable.new(
 
   var booked = stage.limbs.map(_ => SortedMap<Int, Size>())
   for at, gesture in gestures {
-    if slots[at] is :booked(_) { _ = booked[gesture.limb].put(gesture.beat, at) }
+    if draft.has(at) { _ = booked[gesture.limb].put(gesture.beat, at) }
   }
 
   var trips = stage.limbs.map(_ => SortedMap<Int, Trip>())
-  for limb, own in played {
+  for limb, own in draft.trips {
     for trip in own { _ = trips[limb].put(trip.open, trip) }
   }
 
   Timetable { stage, gestures, rivals, leaners, neighbors, booked, trips, solo: Solo.new(stage) }
 }
 
-// Returns each limb's trips.
-pub fn Timetable.all_trips(self) -> List<List<Trip>> { @trips.map(own => own.values()) }
-
-// Whatever isn't on the tape is called short of air, until `precedence.explain` gives its reason.
-pub fn Timetable.slots(self) -> List<Slot> {
-  List.filled_by(@gestures.size, at => if @has(at) {
-    Slot.booked(@opening(at))
-  } else {
-    :refused(:short_of_air)
-  })
+pub fn Timetable.draft(self) -> Draft {
+  Draft {
+    openings: List.filled_by(@gestures.size, at => if @has(at) {
+      some(@opening(at))
+    } else {
+      none
+    }),
+    trips: @trips.map(own => own.values()),
+  }
 }
+
+// How many gestures are on the tape.
+pub fn Timetable.gesture_count(self) -> Int { @booked.sum(own => own.size) }
 
 pub fn Timetable.has(self, at: Size) -> Bool {
   @booked[@gestures[at].limb].get(@gestures[at].beat) == at

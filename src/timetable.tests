@@ -1,22 +1,21 @@
 import random
 import ./forecast
-import ./landings { expect_landing }
+import ./landings { draft_of, expect_landing }
 import ./model
 import ./player
 import ./recorder
 import ./samples { arm, bear, hat, head, hit }
 import ./schedule { Schedule }
 
-const left_out: Slot = :refused(:short_of_air)
-
 test "a gesture that keeps a support out saves two of its strokes" {
   (stage, gestures) = (bear(), [hit(hat, 100), hit(hat, 150), hit(hat, 200)])
   recording =
     recorder.record(stage, script.Script { length: 300, gestures: [gestures[0], gestures[2]] })
-  slots = [recording.slots[0], left_out, recording.slots[1]]
-  var table = Timetable.new(stage, gestures, slots, model.play_unguarded(stage, recording.tape))
+  var draft = draft_of(stage, recording)
+  draft.openings.insert(1, none)
+  var table = Timetable.new(stage, gestures, draft)
   table.add(1)
-  expect table.all_trips()[head] == [Trip { open: 60, land: 90, close: 210, home: 240 }]
+  expect table.draft().trips[head] == [Trip { open: 60, land: 90, close: 210, home: 240 }]
   expect table.changes() == Map.of_pairs([
     (Stroke { limb: hat, is_out: true, start: 140, end: 150 }, 1),
     (Stroke { limb: hat, is_out: false, start: 150, end: 160 }, 1),
@@ -28,11 +27,11 @@ test "a gesture that keeps a support out saves two of its strokes" {
 test "a trip that was timed for low pressure makes room, and keeps its far end" {
   (stage, gestures) = (bear(), [hit(arm, 100), hit(head, 153)])
   slow = Trip { open: 122, land: 152, close: 153, home: 190 }
-  played: List<List<Trip>> = [[], [slow], []]
-  var table = Timetable.new(stage, gestures, [left_out, :booked(122)], played)
+  draft = Draft { openings: [none, 122], trips: [[], [slow], []] }
+  var table = Timetable.new(stage, gestures, draft)
   expect table.in_the_way_of(0) == []
   table.add(0)
-  expect table.all_trips()[head] == [Trip { ..slow, open: 123, land: 153 }]
+  expect table.draft().trips[head] == [Trip { ..slow, open: 123, land: 153 }]
   expect table.opening(0) == 87 and table.opening(1) == 123
 }
 
@@ -41,14 +40,14 @@ fn shuffle(edit rng: random.Rng, edit table: Timetable, count: Size) {
   for _ in 0..count {
     at = rng.below(count)
     if table.has(at) { continue }
-    before = table.all_trips()
+    before = table.draft().trips
     while table.in_the_way_of(at).first() is some(other) { table.remove(other) }
     table.add(at)
     if rng.chance(0.8) {
       table.keep()
     } else {
       table.undo()
-      expect table.all_trips() == before and not table.has(at)
+      expect table.draft().trips == before and not table.has(at)
     }
   }
 }
@@ -56,9 +55,9 @@ fn shuffle(edit rng: random.Rng, edit table: Timetable, count: Size) {
 test "at working pressure, gestures make the same trips in whatever order they come" (seed: u32) {
   var rng = random.new(seed)
   stage = samples.random_stage(edit rng)
-  gestures = samples.random_script(edit rng, stage.limbs.size).gestures
-  silence = stage.limbs.map(_ => List<Trip>())
-  var table = Timetable.new(stage, gestures, gestures.map(_ => left_out), silence)
+  show = samples.random_script(edit rng, stage.limbs.size)
+  gestures = show.gestures
+  var table = Timetable.new(stage, gestures, Draft.empty(stage, show))
   shuffle(edit rng, edit table, gestures.size)
 
   var in_order = Schedule.new(stage, forecast.working_pressure)
@@ -66,7 +65,7 @@ test "at working pressure, gestures make the same trips in whatever order they c
     if table.has(at) { expect in_order.book(gesture) == :booked(table.opening(at)) }
   }
 
-  expect table.all_trips() == in_order.trips()
+  expect table.draft().trips == in_order.trips()
 }
 
 test "among trips that were timed for low pressure, each limb is still out when it's needed" (
@@ -76,12 +75,10 @@ test "among trips that were timed for low pressure, each limb is still out when 
   weak = samples.random_stage(edit rng, "tank 1200ml compressor 100ml/s")
   strong = samples.random_stage(edit twin, samples.endless)
   show = samples.random_script(edit rng, weak.limbs.size)
-  recording = recorder.record(weak, show)
-  played = model.play_unguarded(weak, recording.tape)
-  var table = Timetable.new(weak, show.gestures, recording.slots, played)
+  var table = Timetable.new(weak, show.gestures, draft_of(weak, recorder.record(weak, show)))
   shuffle(edit rng, edit table, show.gestures.size)
 
-  planned = table.all_trips()
+  planned = table.draft().trips
   _ = model.run(strong, player.tape_of(planned, show.length))
   for at, gesture in show.gestures {
     if table.has(at) { _ = expect_landing(planned, gesture, table.opening(at)) }

@@ -1,12 +1,10 @@
 // Adds each gesture that was left out to a finished tape, if it can join without taking the tank
 // below half. Nothing is estimated, so one that's added faces no rehearsal that could lose it.
-import ./player
-import ./schedule { Slot }
+import ./draft { Draft }
 import ./script { Gesture, Rank, Script }
 import ./spare_air { SpareAir }
 import ./stage { Stage }
 import ./timetable { Timetable }
-import ./trip_log { Trip }
 import ./trial { Trial }
 
 // A gesture that has the air that it needs, but would ease a sag, as by keeping a support out. That
@@ -22,21 +20,15 @@ pub type TopUp {
 }
 
 // The ranks above `rank` are settled, and those below it have yet to have their turn.
-pub fn TopUp.new(
-  stage: Stage,
-  script: Script,
-  rank: Rank,
-  slots: [Slot],
-  trips: [List<Trip>],
-) -> TopUp {
+pub fn TopUp.new(stage: Stage, script: Script, rank: Rank, draft: Draft) -> TopUp {
   from stage, script
 
   TopUp {
-    table: Timetable.new(stage, script.gestures, slots, trips),
+    table: Timetable.new(stage, script.gestures, draft),
     stage,
     gestures: script.gestures,
     rank,
-    air: SpareAir.new(stage, player.tape_of(trips, script.length)),
+    air: SpareAir.new(stage, draft.tape(script)),
   }
 }
 
