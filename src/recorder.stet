@@ -12,8 +12,7 @@ import ./schedule { Refusal, Slot }
 import ./script { Gesture, Rank, Script }
 import ./stage { LimbId, Stage }
 import ./tape { Tape }
-import ./timetable { Timetable }
-import ./top_up { Saver, TopUp }
+import ./top_up
 
 // A gesture is cheap if another limb that ran short takes this many times as much air for a stroke.
 const cheap_ratio = 20
@@ -83,7 +82,7 @@ fn add_rank(stage: Stage, script: Script, rank: Rank, patience: Int, edit draft:
     is_wanted = cheap_among(stage, gestures, short.filter(at => is_wanted[at]))
   }
 
-  use_spare_air(stage, script, rank, patience, edit draft)
+  top_up.use_spare_air(stage, script, rank, patience, edit draft)
 }
 
 // Returns whether each gesture is one of the cheap ones among those that are short of air.
@@ -95,48 +94,4 @@ fn cheap_among(stage: Stage, gestures: [Gesture], short: [Size]) -> List<Bool> {
   }
 
   is_cheap
-}
-
-// Ends with a draft that no more gestures of this rank, or a higher one, can join.
-fn use_spare_air(stage: Stage, script: Script, rank: Rank, patience: Int, edit draft: Draft) {
-  var worth_rehearsing = 0
-  loop {
-    var top_up = TopUp.new(stage, script, rank, draft)
-    savers = top_up.fill()
-
-    // The savers are rehearsed all at once, with new timings, for as long as the tape grows by a
-    // thousandth each time. The rest are tried one at a time, and each may leave air for others.
-    booked = top_up.table.gesture_count()
-    if booked >= worth_rehearsing and not savers.is_empty() {
-      worth_rehearsing = booked + booked / 1000 + 1
-      draft = rehearse_savers(stage, script, patience, savers, checked(stage, script, top_up.table))
-    } else {
-      has_gained = top_up.try_savers(savers)
-      draft = checked(stage, script, top_up.table)
-      if not has_gained { return }
-    }
-  }
-}
-
-fn rehearse_savers(
-  stage: Stage,
-  script: Script,
-  patience: Int,
-  savers: [Saver],
-  last: Draft,
-) -> Draft {
-  var roles = rehearsal.roles_keeping(last)
-  for saver in savers {
-    roles[saver.at] = :candidate
-    for other in saver.displaced { roles[other] = :candidate }
-  }
-
-  rehearsal.rehearse(stage, script, patience, roles, last)
-}
-
-// Returns the draft that a timetable makes, once it's been played to be sure of it.
-fn checked(stage: Stage, script: Script, table: Timetable) -> Draft {
-  var draft = table.draft()
-  if not draft.play(stage, script).off_beat.is_empty() { panic("a top-up cost a gesture its beat") }
-  draft
 }

@@ -1,6 +1,7 @@
 // Adds each gesture that was left out to a finished tape, if it can join without taking the tank
 // below half. Nothing is estimated, so one that's added faces no rehearsal that could lose it.
 import ./draft { Draft }
+import ./rehearsal
 import ./script { Gesture, Rank, Script }
 import ./spare_air { SpareAir }
 import ./stage { Stage }
@@ -9,18 +10,57 @@ import ./trial { Trial }
 
 // A gesture that has the air that it needs, but would ease a sag, as by keeping a support out. That
 // may cost the gestures in the sag their beats.
-pub data Saver { at: Size, displaced: List<Size>, from: Size }
+data Saver { at: Size, displaced: List<Size>, from: Size }
 
-pub type TopUp {
-  pub readonly table: Timetable,
-  stage: read Stage,
-  gestures: [Gesture],
-  rank: Rank,
-  air: SpareAir,
+// Ends with a draft that no more gestures of this rank, or a higher one, can join. The ranks above
+// it are settled, and those below it have yet to have their turn.
+pub fn use_spare_air(stage: Stage, script: Script, rank: Rank, patience: Int, edit draft: Draft) {
+  var worth_rehearsing = 0
+  loop {
+    var top_up = TopUp.new(stage, script, rank, draft)
+    savers = top_up.fill()
+
+    // The savers are rehearsed all at once, with new timings, for as long as the tape grows by a
+    // thousandth each time. The rest are tried one at a time, and each may leave air for others.
+    booked = top_up.table.gesture_count()
+    if booked >= worth_rehearsing and not savers.is_empty() {
+      worth_rehearsing = booked + booked / 1000 + 1
+      draft = rehearse_savers(stage, script, patience, savers, checked(stage, script, top_up.table))
+    } else {
+      has_joined = top_up.try_savers(savers)
+      draft = checked(stage, script, top_up.table)
+      if not has_joined { return }
+    }
+  }
 }
 
-// The ranks above `rank` are settled, and those below it have yet to have their turn.
-pub fn TopUp.new(stage: Stage, script: Script, rank: Rank, draft: Draft) -> TopUp {
+// Lets the savers compete with the gestures that they would displace, and keeps all the others.
+fn rehearse_savers(
+  stage: Stage,
+  script: Script,
+  patience: Int,
+  savers: [Saver],
+  last: Draft,
+) -> Draft {
+  var roles = rehearsal.roles_keeping(last)
+  for saver in savers {
+    roles[saver.at] = :candidate
+    for other in saver.displaced { roles[other] = :candidate }
+  }
+
+  rehearsal.rehearse(stage, script, patience, roles, last)
+}
+
+// Returns the draft that a timetable makes, once it's been played to be sure of it.
+fn checked(stage: Stage, script: Script, table: Timetable) -> Draft {
+  var draft = table.draft()
+  if not draft.play(stage, script).off_beat.is_empty() { panic("a top-up cost a gesture its beat") }
+  draft
+}
+
+type TopUp { table: Timetable, stage: read Stage, gestures: [Gesture], rank: Rank, air: SpareAir }
+
+fn TopUp.new(stage: Stage, script: Script, rank: Rank, draft: Draft) -> TopUp {
   from stage, script
 
   TopUp {
@@ -34,7 +74,7 @@ pub fn TopUp.new(stage: Stage, script: Script, rank: Rank, draft: Draft) -> TopU
 
 // Adds gestures until there's air for no more, and returns the savers that are left. A higher
 // rank's gesture gets another chance too, since a lower one may have saved air.
-pub fn TopUp.fill(edit self) -> List<Saver> {
+fn TopUp.fill(edit self) -> List<Saver> {
   var turns = List.filled_by(@gestures.size, at => Size(at))
   turns.retain(at => not @rank.outranks(@gestures[at].rank))
   turns.sort_by_int(at => Int(@gestures[at].rank))
@@ -64,8 +104,8 @@ pub fn TopUp.fill(edit self) -> List<Saver> {
 
 // Adds the savers that the tape can take with no new timings, and returns whether there were any.
 // Each is played until the tape is back in step. That alters the sags, so the spare air is stale.
-pub fn TopUp.try_savers(edit self, savers: [Saver]) -> Bool {
-  var trial = Trial.new(@stage), stale_until = 0
+fn TopUp.try_savers(edit self, savers: [Saver]) -> Bool {
+  var trial = Trial.new(@stage), stale_until = 0, has_joined = false
   trial.follow(@table)
   for saver in savers.sorted_by(saver => saver.from) {
     while trial.frame < saver.from { _ = trial.step(@table) }
@@ -75,12 +115,13 @@ pub fn TopUp.try_savers(edit self, savers: [Saver]) -> Bool {
       @table.keep()
       trial.follow(@table)
       stale_until = end
+      has_joined = true
     } else {
       @table.undo()
     }
   }
 
-  stale_until > 0
+  has_joined
 }
 
 // Returns when the tape is back in step, from `earliest` on, unless something goes wrong first.
