@@ -1,21 +1,13 @@
-// Makes a script's tape by rehearsing it.
-//
-// A rehearsal drops too much of an overload, since each gesture is judged by one that still had
-// the others that were dropped with it. So the cheap ones are rehearsed again without the rest, and
-// then each one that the tape has air for is added to it.
-//
-// All that is done for one rank at a time, from the highest, around the gestures that are settled.
+// Makes a script's tape. It sets aside the gestures that need a disabled limb, adds the rest to a
+// draft one rank at a time, from the highest, and then says what became of each.
 import ./draft { Draft }
 import ./precedence
 import ./rehearsal { default_patience }
 import ./schedule { Refusal, Slot }
-import ./script { Gesture, Rank, Script }
+import ./script { Script }
 import ./stage { LimbId, Stage }
 import ./tape { Tape }
-import ./top_up
-
-// A gesture is cheap if another limb that ran short takes this many times as much air for a stroke.
-const cheap_ratio = 20
+import ./turns
 
 // `slots` has an item for each of the script's gestures.
 pub data Recording { tape: Tape, slots: List<Slot> }
@@ -60,38 +52,6 @@ fn why_immobile(stage: Stage, limb: LimbId) -> Refusal? {
 
 fn settle(stage: Stage, script: Script, patience: Int) -> Recording {
   var draft = Draft.empty(stage, script)
-  for rank in script.ranks() { add_rank(stage, script, rank, patience, edit draft) }
+  for rank in script.ranks() { turns.add_rank(stage, script, rank, patience, edit draft) }
   Recording { tape: draft.tape(script), slots: precedence.explain(stage, script, draft) }
-}
-
-// Fits the gestures of one rank around those that are in the draft already, which are settled.
-fn add_rank(stage: Stage, script: Script, rank: Rank, patience: Int, edit draft: Draft) {
-  gestures = script.gestures
-  var is_wanted = gestures.map(gesture => gesture.rank == rank)
-  while is_wanted.has(true) {
-    var roles = rehearsal.roles_keeping(draft)
-    for at in 0..gestures.size {
-      if is_wanted[at] { roles[at] = :candidate }
-    }
-
-    conflicts = precedence.conflicts(stage, gestures, at => draft.has(at), at => is_wanted[at])
-    for conflict in conflicts { roles[conflict.at] = :in_the_way }
-    draft = rehearsal.rehearse(stage, script, patience, roles, draft)
-    short = precedence.short_of_air(stage, gestures, draft, rank)
-    if short.is_empty() { return }
-    is_wanted = cheap_among(stage, gestures, short.filter(at => is_wanted[at]))
-  }
-
-  top_up.use_spare_air(stage, script, rank, patience, edit draft)
-}
-
-// Returns whether each gesture is one of the cheap ones among those that are short of air.
-fn cheap_among(stage: Stage, gestures: [Gesture], short: [Size]) -> List<Bool> {
-  var most_air = 0, is_cheap = List.filled(gestures.size, false)
-  for at in short { most_air = max(most_air, stage.limbs[gestures[at].limb].air) }
-  for at in short {
-    is_cheap[at] = cheap_ratio * stage.limbs[gestures[at].limb].air <= most_air
-  }
-
-  is_cheap
 }
