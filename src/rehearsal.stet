@@ -25,15 +25,20 @@ pub table Role | is_planned: Bool {
 
 // Returns a draft with every settled gesture. Wherever one is lost, it retreats to the gestures and
 // the timings of the last draft, which had them all. At worst it ends up with that draft again.
-pub fn rehearse(stage: Stage, script: Script, patience: Int, cast: [Role], last: Draft) -> Draft {
+pub fn rehearse(
+  stage: Stage,
+  script: Script,
+  patience: Int,
+  edit roles: [Role],
+  last: Draft,
+) -> Draft {
   claim if succeeds {
     every at in 0..script.gestures.size {
-      if cast.get(at) == :settled { result.has(at) }
+      if (old roles).get(at) == :settled { result.has(at) }
     }
   }
 
-  var roles = copy cast, retreat = Retreat.new(script.length, last.trips)
-  var forecast = Forecast.new(), rehearsals = 0
+  var forecast = Forecast.new(), rehearsals = 0, retreat = Retreat.new(script.length, last.trips)
   loop {
     var draft = plan(stage, script, forecast, retreat, edit roles)
     Playback { off_beat, pressure } = draft.play(stage, script)
@@ -43,11 +48,11 @@ pub fn rehearse(stage: Stage, script: Script, patience: Int, cast: [Role], last:
     for at, gesture in script.gestures {
       invariant if lost.is_empty() {
         every other in 0..at {
-          if cast.get(other) == :settled { draft.has(other) }
+          if roles.get(other) == :settled { draft.has(other) }
         }
       }
 
-      if cast[at] is :settled and not draft.has(at) { lost.push(gesture.beat) }
+      if roles[at] is :settled and not draft.has(at) { lost.push(gesture.beat) }
     }
 
     if off_beat.is_empty() and lost.is_empty() { return draft }
@@ -85,11 +90,11 @@ fn plan(
   var ideal = Schedule.new(stage, working_pressure), real = Schedule.new(stage, forecast, retreat)
   var openings: List<Size?> = List.filled(script.gestures.size, none)
   for at, gesture in script.gestures {
-    if not roles[at].is_planned or ideal.refusal(gesture) is not none { continue }
-    if real.book(gesture) is :booked(open) {
-      _ = ideal.book(gesture)
-      openings[at] = open
-    } else if roles[at] is :candidate {
+    if not roles[at].is_planned { continue }
+    slot = ideal.book_if(gesture, has_air: () => real.book(gesture) is :booked(_))
+    if slot is :booked(_) {
+      openings[at] = real.last_trip(gesture.limb).open
+    } else if slot is :refused(:short_of_air) and roles[at] is :candidate {
       roles[at] = :starved
     }
   }

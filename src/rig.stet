@@ -120,7 +120,7 @@ pub fn refill_per_frame(stage: Stage) -> Int {
 }
 
 // What the tank holds after a frame that began with `level`, and in which the pistons drew `drawn`.
-pub fn level_after(stage: Stage, level: Int, drawn: Int) -> Int {
+pub inline fn level_after(stage: Stage, level: Int, drawn: Int) -> Int {
   min(level - drawn + refill_per_frame(stage), capacity(stage))
 }
 

@@ -70,8 +70,12 @@ pub fn Schedule.refusal(edit self, gesture: Gesture) -> Refusal? {
 }
 
 // Books a gesture whose beat is no earlier than any before it. A refusal changes no booking.
-pub fn Schedule.book(edit self, gesture: Gesture) -> Slot {
+pub fn Schedule.book(edit self, gesture: Gesture) -> Slot { @book_if(gesture, has_air: () => true) }
+
+// The same, but once the gesture is known to fit, `has_air` has the last word.
+pub fn Schedule.book_if(edit self, gesture: Gesture, has_air: fn() -> Bool) -> Slot {
   trip = @propose(gesture) catch refusal { return :refused(refusal) }
+  if not has_air() { return :refused(:short_of_air) }
   for change in @changes {
     @bookings[change.limb].truncate(change.kept)
     @bookings[change.limb].push(change.booking)

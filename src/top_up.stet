@@ -48,7 +48,7 @@ fn rehearse_savers(
     for other in saver.displaced { roles[other] = :candidate }
   }
 
-  rehearsal.rehearse(stage, script, patience, roles, last)
+  rehearsal.rehearse(stage, script, patience, edit roles, last)
 }
 
 // Returns the draft that a timetable makes, once it's been played to be sure of it.

@@ -37,7 +37,10 @@ fn Turns.give_turn(self, is_called: [Bool], edit draft: Draft) -> List<Size> {
   conflicts = precedence.conflicts(@stage, gestures, at => draft.has(at), at => is_called[at])
   for conflict in conflicts { roles[conflict.at] = :in_the_way }
 
-  draft = rehearsal.rehearse(@stage, @script, @patience, roles, draft)
+  draft = rehearsal.rehearse(@stage, @script, @patience, edit roles, draft)
+
+  // A gesture that's still planned can only have been left out because it didn't fit.
+  if roles.all(role => role.is_planned) { return [] }
   precedence.short_of_air(@stage, gestures, draft, @rank)
 }
 
