@@ -40,6 +40,8 @@ pub fn rehearse(
 
   var forecast = Forecast.new(), rehearsals = 0, retreat = Retreat.new(script.length, last.trips)
   loop {
+    invariant stay_settled(old roles, roles)
+
     var draft = plan(stage, script, forecast, retreat, edit roles)
     Playback { off_beat, pressure } = draft.play(stage, script)
     forecast = pressure
@@ -77,6 +79,12 @@ pub fn rehearse(
   }
 }
 
+spec fn stay_settled(was: [Role], roles: [Role]) -> Bool {
+  was.size == roles.size and every at, role in was {
+    if role is :settled { roles[at] is :settled }
+  }
+}
+
 // A candidate that's been short of air stays out, or the air that it saved would let it back in,
 // and the rehearsals would go round in circles. Whether one fits is decided anew each time, at
 // working pressure, since the gesture that was in its way may have been dropped.
@@ -87,6 +95,8 @@ fn plan(
   retreat: Retreat,
   edit roles: [Role],
 ) -> Draft {
+  claim stay_settled(old roles, roles)
+
   var ideal = Schedule.new(stage, working_pressure), real = Schedule.new(stage, forecast, retreat)
   var openings: List<Size?> = List.filled(script.gestures.size, none)
   for at, gesture in script.gestures {
