@@ -38,8 +38,9 @@ None.
   the first beat. All times, including `--stop-at`, are counted from the start of the tape.
 
 ### Recording
-- When two gestures don't both fit, the higher rank wins, then the earlier beat, and then the earlier
-  line. The other is left out whole, and is in nobody's way. It's never played late or shortened.
+- When two gestures don't both fit, the higher rank wins, then the earlier beat, and then the
+  earlier line. The other is left out whole, and is in nobody's way. It's never played late or
+  shortened.
 - Unless a support is disabled, a gesture is only called too quick or blocked because of an earlier
   one that's on the tape, of its own rank or a higher one, and only if it wouldn't fit at working
   pressure. If it's both, it's called too quick. If it's neither, it gave way if it would cost a
@@ -76,8 +77,8 @@ None.
   a signal just ends the command.
 
 ### Input
-- A stage is refused if two rest poses clash, if its clashes leave a limb no way to move, if its tank
-  can't hold two strokes of every limb, or if its compressor can't fill the tank in an hour.
+- A stage is refused if two rest poses clash, if its clashes leave a limb no way to move, if its
+  tank can't hold two strokes of every limb, or if its compressor can't fill the tank in an hour.
 - A show lasts at most a day. Travel times, hose delays and idle holds are at most 10 s, amounts of
   air at most 1,000 liters, tempos at most 1,000 bpm, and a step is no shorter than a frame.
 - A line of a stage or a script ends with LF, CR LF or CR.
