@@ -15,8 +15,10 @@ proof fn tank_covers_a_frame(
 
   draw_is_limited(was, now, stage.limbs, speed)
 
-  // Half a tank holds a stroke of every limb, and the speed falls in proportion below that.
+  // Below half a tank, the speed falls in proportion.
   prove speed * stage.air.tank * 500 <= tank
+
+  // Half a tank holds a stroke of every limb.
   prove 2 * speed * stage.limbs.sum(limb => Int(limb.air)) <= speed * stage.air.tank
 }
 
